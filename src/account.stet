@@ -1,0 +1,73 @@
+// What one member owes, to whom, and where its payments go.
+import ./agreement { MemberId }
+import ./money { Amount, Balance, Money, is_proportional, pay_pro_rata }
+
+// A missed call is owed to the consortium until a member covers it, and then to that member.
+pub type Creditor = consortium | member(MemberId)
+
+pub data Debt { creditor: Creditor, principal: Balance }
+
+// The part of a payment that went to one creditor.
+pub data Payout { creditor: Creditor, principal: Balance }
+
+pub type Account {
+  // What's overdue, with one debt for each creditor.
+  pub readonly debts: List<Debt> = [],
+  // What has been paid ahead, and is held for the next calls to fall due.
+  pub readonly credit: Balance = 0,
+}
+
+pub fn Account.new() -> Account { Account {} }
+
+pub fn Account.overdue(self) -> Money { @debts.sum(debt => debt.principal) }
+
+pub fn Account.is_in_default(self) -> Bool { @overdue() > 0 }
+
+// Returns how much of the missed calls nobody has covered yet.
+pub fn Account.uncovered(self) -> Balance {
+  @debts.first_where(debt => debt.creditor == :consortium)?.principal else 0
+}
+
+// Settles the member's part of a call from its credit. Whatever that leaves is overdue.
+pub fn Account.charge(edit self, part: Balance) {
+  claim @overdue() - @credit == old @overdue() - old @credit + part
+
+  from_credit = min(part, @credit)
+  @credit -= from_credit
+  if part > from_credit { @add_principal(:consortium, part - from_credit) }
+}
+
+// Records that `lender` paid the consortium in this member's place.
+pub fn Account.cover(edit self, lender: MemberId, advance: Amount) {
+  require advance <= @uncovered()
+
+  // Being covered changes whom the member owes, and not how much.
+  claim @overdue() == old @overdue() and @credit == old @credit
+
+  at = @debts.find_where(debt => debt.creditor == :consortium) else panic("something is uncovered")
+  @debts[at].principal -= advance
+  @add_principal(:member(lender), advance)
+}
+
+fn Account.add_principal(edit self, creditor: Creditor, principal: Balance) {
+  if @debts.find_where(debt => debt.creditor == creditor) is some(at) {
+    @debts[at].principal += principal
+  } else {
+    @debts.push(Debt { creditor, principal })
+  }
+}
+
+// Shares a payment among the creditors, and keeps the rest as credit. Returns a payout for each
+// debt.
+pub fn Account.pay(edit self, payment: Amount) -> List<Payout> {
+  principal = pay_pro_rata(payment, @debts.map(debt => debt.principal))
+  payouts = List.filled_by(@debts.size, i => Payout {
+    creditor: @debts[i].creditor,
+    principal: principal[i],
+  })
+
+  for i, edit debt in @debts { debt.principal -= principal[i] }
+  @credit += payment - principal.sum()
+  if not @is_in_default() { @debts.clear() }
+  payouts
+}
