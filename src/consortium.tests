@@ -1,0 +1,93 @@
+import ./fixtures { call, cover, day, payment, terms }
+import ./report { Owed, Repayment }
+
+const ana = 0
+const bo = 1
+const cy = 2
+const di = 3
+
+// Everyone pays a call that's due on day 10, except Di, whose part is 1,000.
+fn di_misses() -> List<Entry> {
+  [
+    call(1, 10_000, due: 10),
+    payment(2, "Ana", 4000),
+    payment(9, "Bo", 3000),
+    payment(10, "Cy", 2000),
+  ]
+}
+
+// Reports on day `today`, when Di has missed that call and `later` has followed.
+fn on_day(today: Int, later: [Entry] = []) -> Report {
+  replay(terms, di_misses() + later, day(today))
+}
+
+// ## Calls, payments and cover
+
+test "with no history, the agreement's shares stand" {
+  report = replay(terms, [], day(1))
+  expect report.members.map(member => member.ownership) == [0.4, 0.3, 0.2, 0.1]
+  expect report.members.all(member => member.overdue == 0)
+}
+
+test "a call is overdue from the day after it's due" {
+  expect on_day(2).members.map(member => member.upcoming) == [0, 3000, 2000, 1000]
+  expect on_day(10).members.map(member => member.overdue) == [0, 0, 0, 0]
+  expect on_day(11).members.map(member => member.overdue) == [0, 0, 0, 1000]
+}
+
+test "an overpayment counts toward the next call" {
+  later = [payment(12, "Di", 1300), call(20, 1000, due: 30)]
+  expect on_day(12, later).members[di].credit == 300
+  expect on_day(each(20, 31), later).members[di].credit == 200
+}
+
+test "a cure repays those who covered, in proportion" {
+  later = [
+    cover(11, "Ana", "Di", 750),
+    cover(12, "Bo", "Di", 250),
+    payment(13, "Di", 200),
+    payment(14, "Di", 800),
+  ]
+  expect on_day(13, later).members[di].debts.map(debt => (debt.to, debt.principal))
+    == [("Ana", 600), ("Bo", 200)]
+  report = on_day(14, later)
+  expect report.members[di].overdue == 0
+  expect report.repayments.map(paid => (paid.date, paid.to, paid.principal))
+    == [(day(13), "Ana", 150), (day(13), "Bo", 50), (day(14), "Ana", 600), (day(14), "Bo", 200)]
+}
+
+test "a member that covered is repaid even though it has since defaulted" {
+  report = on_day(30, [
+    cover(11, "Ana", "Di", 750),
+    cover(11, "Bo", "Di", 250),
+    call(12, 100, due: 20),
+    payment(20, "Ana", 40),
+    payment(30, "Di", 1010),
+  ])
+  expect report.repayments.map(paid => (paid.to, paid.principal)) == [("Ana", 750), ("Bo", 250)]
+  expect report.members[bo].overdue == 30
+}
+
+test "entries are taken by date, wherever they're listed" {
+  history = di_misses() + [cover(11, "Ana", "Di", 750), payment(13, "Di", 200)]
+  expect replay(terms, history.reversed(), day(20)) == replay(terms, history, day(20))
+}
+
+test "an entry that can't have happened is refused" {
+  expect on_day(20, [payment(3, "Ed", 1)]) fails Refused {
+    index: 4,
+    problem: :unknown_member("Ed"),
+  }
+
+  expect on_day(20, [call(5, 1, due: 4)]) fails Refused { problem: :due_before_call, .. }
+  expect on_day(20, [cover(11, "Di", "Di", 1)]) fails Refused { problem: :covers_itself, .. }
+  expect on_day(20, [cover(10, "Ana", "Di", 1)]) fails Refused {
+    problem: :more_than_uncovered(0),
+    ..,
+  }
+
+  expect on_day(20, [cover(11, "Ana", "Di", 600), cover(11, "Bo", "Di", 400.01)]) fails Refused {
+    index: 5,
+    problem: :more_than_uncovered(400),
+  }
+}

@@ -1,0 +1,119 @@
+// The consortium's books, and how each event and the passing of time change them.
+import time { Date, DayNumber }
+import ./account { Account }
+import ./agreement { Agreement, MemberId }
+import ./history { Event, Problem }
+import ./money { Amount, Balance }
+import ./ownership { Ownership }
+import ./report { Owed, Position, Repayment, Report }
+
+// A funding call that isn't overdue yet, with each member's part of it.
+type OpenCall { due: DayNumber, parts: List<Balance> }
+
+pub type Ledger {
+  terms: Agreement,
+  today: DayNumber,
+  ownership: Ownership,
+  accounts: List<Account>,
+  open_calls: Heap<OpenCall> = Heap(),
+  repayments: List<Repayment> = [],
+}
+
+pub fn Ledger.new(terms: Agreement, today: DayNumber) -> Ledger {
+  Ledger {
+    terms,
+    today,
+    ownership: Ownership(terms.members),
+    accounts: List.filled(terms.members.size, Account()),
+  }
+}
+
+fn Ledger.date(self) -> Date { Date.from_day_number(@today) }
+
+fn Ledger.name_of(self, member: MemberId) -> Text { @terms.members[member].name }
+
+fn Ledger.id_of(self, name: Str) -> MemberId {
+  @terms.find_member(name) else fail Problem.unknown_member(name)
+}
+
+// ## Events
+
+// Records an event that happened today.
+pub fn Ledger.record(edit self, event: Event) {
+  match event {
+    :call(total, due) => @call(total, due.day_number())
+    :payment(member, amount) => @pay(@id_of(member), amount)
+    :cover(member, defaulter, amount) => @cover(@id_of(member), @id_of(defaulter), amount)
+  }
+}
+
+fn Ledger.call(edit self, total: Amount, due: DayNumber) {
+  if due < @today { fail Problem.due_before_call }
+  @open_calls.push(OpenCall { due, parts: @ownership.apportion(total) }, is_due_sooner)
+}
+
+fn is_due_sooner(a: OpenCall, b: OpenCall) -> Bool { a.due < b.due }
+
+// A lender's own standing plays no part here: it's repaid even if it has since defaulted.
+fn Ledger.pay(edit self, payer: MemberId, amount: Amount) {
+  for payout in @accounts[payer].pay(amount) {
+    if payout.creditor is :member(lender) and payout.principal > 0 {
+      @repayments.push(Repayment {
+        date: @date(),
+        from: @name_of(payer),
+        to: @name_of(lender),
+        principal: payout.principal,
+      })
+    }
+  }
+}
+
+fn Ledger.cover(edit self, lender: MemberId, defaulter: MemberId, amount: Amount) {
+  if lender == defaulter { fail Problem.covers_itself }
+  uncovered = @accounts[defaulter].uncovered()
+  if amount > uncovered { fail Problem.more_than_uncovered(uncovered) }
+  @accounts[defaulter].cover(lender, amount)
+}
+
+// ## Time
+
+// Moves to the start of `day`, if that's later than today.
+pub fn Ledger.advance_to(edit self, day: DayNumber) {
+  if day <= @today { return }
+  @collect_calls_due_before(day)
+  @today = day
+}
+
+fn Ledger.collect_calls_due_before(edit self, day: DayNumber) {
+  while @open_calls.peek() is some(next) and next.due < day {
+    for member, part in next.parts { @accounts[member].charge(part) }
+    _ = @open_calls.pop(is_due_sooner)
+  }
+}
+
+// ## Reporting
+
+pub fn Ledger.report(self) -> Report {
+  Report {
+    date: @date(),
+    members: List.filled_by(@accounts.size, member => @position(member)),
+    repayments: @repayments,
+  }
+}
+
+fn Ledger.position(self, member: MemberId) -> Position {
+  account = @accounts[member]
+  called = @open_calls.unordered().sum(call => call.parts[member])
+  prepaid = min(called, account.credit)
+  Position {
+    name: @name_of(member),
+    ownership: @ownership.shares[member],
+    overdue: account.overdue(),
+    debts: account.debts.filter(debt => debt.principal > 0).map(debt => Owed {
+      to: if debt.creditor is :member(lender) { @name_of(lender) } else { none },
+      principal: debt.principal,
+    }),
+    upcoming: called - prepaid,
+    credit: account.credit - prepaid,
+  }
+}
