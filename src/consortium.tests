@@ -1,5 +1,4 @@
-import ./fixtures { call, cover, day, payment, terms }
-import ./report { Owed, Repayment }
+import ./fixtures { call, cover, day, notice, payment, terms }
 
 const ana = 0
 const bo = 1
@@ -90,4 +89,68 @@ test "an entry that can't have happened is refused" {
     index: 5,
     problem: :more_than_uncovered(400),
   }
+}
+
+// ## Notices and suspensions
+
+test "without a notice, a default is never sanctioned" {
+  position = on_day(5000).members[di]
+  expect position.standing == :in_default and position.votes == 0.1 and position.may_use_cable
+}
+
+test "votes, and then use, are suspended on the day after each period ends" {
+  later = [notice(11, "Di", :votes), notice(20, "Di", :use)]
+  expect on_day(16, later).total_votes() == 1
+  expect on_day(17, later).members.map(member => member.votes) == [0.4, 0.3, 0.2, 0]
+  expect on_day(30, later).members[di].may_use_cable
+  suspended = on_day(31, later).members[di]
+  expect suspended.votes == 0 and not suspended.may_use_cable and suspended.ownership == 0.1
+}
+
+test "a stage with a shorter period waits for the one before it" {
+  var slow_votes = copy terms
+  slow_votes.notice_days.votes = 50
+  history = di_misses() + [notice(11, "Di", :votes), notice(11, "Di", :use)]
+  expect replay(slow_votes, history, day(61)).members[di].standing == :in_default
+  expect replay(slow_votes, history, day(62)).members[di].standing == :use_suspended
+}
+
+test "only the last cent restores a member's rights" {
+  later = [
+    notice(11, "Di", :votes),
+    notice(11, "Di", :use),
+    payment(30, "Di", 999.99),
+    payment(31, "Di", 0.01),
+  ]
+  expect on_day(30, later).members[di].standing == :use_suspended
+  cured = on_day(31, later).members[di]
+  expect cured.standing == :good and cured.votes == 0.1 and cured.may_use_cable
+}
+
+test "a cured default's notices don't count toward the next one" {
+  later = [notice(11, "Di", :votes), call(11, 100, due: 12), payment(12, "Di", 1000)]
+  expect on_day(100, later).members[di].standing == :in_default
+}
+
+test "a call that's missed during a default joins it" {
+  later = [notice(11, "Di", :votes), call(11, 100, due: 12), payment(13, "Di", 1000)]
+  position = on_day(17, later).members[di]
+  expect position.standing == :votes_suspended and position.overdue == 10
+}
+
+test "a notice that's early, repeated or out of turn is refused" {
+  votes = notice(11, "Di", :votes)
+  expect on_day(20, [notice(10, "Di", :votes)]) fails Refused { problem: :not_in_default("Di"), .. }
+  expect on_day(20, [votes, votes]) fails Refused { problem: :notice_repeated, .. }
+  expect on_day(20, [votes, notice(12, "Di", :forfeiture)]) fails Refused {
+    problem: :stage_skipped(:use),
+    ..,
+  }
+}
+
+test "a period that outlasts the calendar is refused" {
+  var endless = copy terms
+  endless.notice_days.votes = 1 << 56
+  history = di_misses() + [notice(11, "Di", :votes)]
+  expect replay(endless, history, day(11)) fails Refused { problem: :period_too_long, .. }
 }

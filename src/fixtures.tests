@@ -1,6 +1,6 @@
 // A small consortium, and short ways to write its history.
 import time { Date }
-import ./agreement { Agreement, Member, NoticeDays }
+import ./agreement { Agreement, Member, NoticeDays, Stage }
 import ./history { Entry }
 import ./money { Amount }
 
@@ -29,4 +29,8 @@ pub fn payment(on: Int, member: Str, amount: Amount) -> Entry {
 
 pub fn cover(on: Int, member: Str, defaulter: Str, amount: Amount) -> Entry {
   Entry { date: day(on), event: :cover(member, defaulter, amount) }
+}
+
+pub fn notice(on: Int, member: Str, stage: Stage) -> Entry {
+  Entry { date: day(on), event: :notice(member, stage) }
 }

@@ -1,11 +1,13 @@
 // What the secretary records. Members are named as they are in the agreement.
 import time { Date }
-import ./money { Amount }
+import ./agreement { Stage }
+import ./money { Amount, Balance }
 
 pub type Event =
   | call(total: Amount, due: Date)
   | payment(member: Text, amount: Amount)
   | cover(member: Text, defaulter: Text, amount: Amount)
+  | notice(member: Text, stage: Stage)
 
 pub data Entry { date: Date, event: Event }
 
@@ -14,7 +16,11 @@ pub type Problem =
   | unknown_member(Text)
   | due_before_call
   | covers_itself
-  | more_than_uncovered(uncovered: money.Balance)
+  | more_than_uncovered(uncovered: Balance)
+  | not_in_default(Text)
+  | notice_repeated
+  | stage_skipped(Stage)
+  | period_too_long
 
 Problem is Shown {
   fn text(self) -> Text {
@@ -23,6 +29,10 @@ Problem is Shown {
       :due_before_call => "a call can't be due before it's made"
       :covers_itself => "a member can't cover its own default"
       :more_than_uncovered(uncovered) => "only {uncovered} is overdue and uncovered"
+      :not_in_default(name) => "{name} has nothing overdue on that day"
+      :notice_repeated => "that stage's notice has already been served in this default"
+      :stage_skipped(stage) => "notice of {stage.sanction} has to be served first"
+      :period_too_long => "the sanction would start after the year 9999"
     }
   }
 }

@@ -1,11 +1,12 @@
 // The consortium's books, and how each event and the passing of time change them.
 import time { Date, DayNumber }
 import ./account { Account }
-import ./agreement { Agreement, MemberId }
+import ./agreement { Agreement, MemberId, Stage }
 import ./history { Event, Problem }
 import ./money { Amount, Balance }
+import ./notices { Notices }
 import ./ownership { Ownership }
-import ./report { Owed, Position, Repayment, Report }
+import ./report { Owed, Position, Repayment, Report, ServedNotice, Standing }
 
 // A funding call that isn't overdue yet, with each member's part of it.
 type OpenCall { due: DayNumber, parts: List<Balance> }
@@ -14,7 +15,9 @@ pub type Ledger {
   terms: Agreement,
   today: DayNumber,
   ownership: Ownership,
+  // These lists have an item for each member.
   accounts: List<Account>,
+  notices: List<Notices>,
   open_calls: Heap<OpenCall> = Heap(),
   repayments: List<Repayment> = [],
 }
@@ -25,6 +28,7 @@ pub fn Ledger.new(terms: Agreement, today: DayNumber) -> Ledger {
     today,
     ownership: Ownership(terms.members),
     accounts: List.filled(terms.members.size, Account()),
+    notices: List.filled(terms.members.size, Notices()),
   }
 }
 
@@ -36,6 +40,12 @@ fn Ledger.id_of(self, name: Str) -> MemberId {
   @terms.find_member(name) else fail Problem.unknown_member(name)
 }
 
+fn Ledger.standing(self, member: MemberId) -> Standing {
+  if @notices[member].has_reached(:use, @today) { return :use_suspended }
+  if @notices[member].has_reached(:votes, @today) { return :votes_suspended }
+  if @accounts[member].is_in_default() { :in_default } else { :good }
+}
+
 // ## Events
 
 // Records an event that happened today.
@@ -44,6 +54,7 @@ pub fn Ledger.record(edit self, event: Event) {
     :call(total, due) => @call(total, due.day_number())
     :payment(member, amount) => @pay(@id_of(member), amount)
     :cover(member, defaulter, amount) => @cover(@id_of(member), @id_of(defaulter), amount)
+    :notice(member, stage) => @serve_notice(@id_of(member), stage)
   }
 }
 
@@ -66,6 +77,8 @@ fn Ledger.pay(edit self, payer: MemberId, amount: Amount) {
       })
     }
   }
+
+  if not @accounts[payer].is_in_default() { @notices[payer] = Notices() }
 }
 
 fn Ledger.cover(edit self, lender: MemberId, defaulter: MemberId, amount: Amount) {
@@ -73,6 +86,11 @@ fn Ledger.cover(edit self, lender: MemberId, defaulter: MemberId, amount: Amount
   uncovered = @accounts[defaulter].uncovered()
   if amount > uncovered { fail Problem.more_than_uncovered(uncovered) }
   @accounts[defaulter].cover(lender, amount)
+}
+
+fn Ledger.serve_notice(edit self, member: MemberId, stage: Stage) {
+  if not @accounts[member].is_in_default() { fail Problem.not_in_default(@name_of(member)) }
+  @notices[member].serve(stage, @today, @terms.notice_days)
 }
 
 // ## Time
@@ -103,11 +121,16 @@ pub fn Ledger.report(self) -> Report {
 
 fn Ledger.position(self, member: MemberId) -> Position {
   account = @accounts[member]
+  standing = @standing(member)
+  share = @ownership.shares[member]
   called = @open_calls.unordered().sum(call => call.parts[member])
   prepaid = min(called, account.credit)
   Position {
     name: @name_of(member),
-    ownership: @ownership.shares[member],
+    standing,
+    ownership: share,
+    votes: if standing.may_vote { share } else { 0 },
+    may_use_cable: standing.may_use_cable,
     overdue: account.overdue(),
     debts: account.debts.filter(debt => debt.principal > 0).map(debt => Owed {
       to: if debt.creditor is :member(lender) { @name_of(lender) } else { none },
@@ -115,5 +138,10 @@ fn Ledger.position(self, member: MemberId) -> Position {
     }),
     upcoming: called - prepaid,
     credit: account.credit - prepaid,
+    notices: @notices[member].served.map(notice => ServedNotice {
+      stage: notice.stage,
+      served: Date.from_day_number(notice.served_on),
+      starts: Date.from_day_number(notice.starts_on),
+    }),
   }
 }

@@ -1,6 +1,6 @@
 // Where the consortium stands at the end of one day.
 import time { Date }
-import ./agreement { Share }
+import ./agreement { Share, Stage }
 import ./money { Money }
 
 pub data Report {
@@ -9,9 +9,24 @@ pub data Report {
   repayments: List<Repayment>,  // oldest first
 }
 
+// Returns all the votes that can be cast, which is less than one while any are suspended.
+pub fn Report.total_votes(self) -> Share { @members.sum(member => member.votes) }
+
+pub table Standing | may_vote: Bool | may_use_cable: Bool {
+  good             | true           | true
+  in_default       | true           | true
+  votes_suspended  | false          | true
+  use_suspended    | false          | false
+}
+
 pub data Position {
   name: Text,
+  standing: Standing,
   ownership: Share,
+  // The member's ownership, or 0 if it can't vote. Scaling these to add up to one would round
+  // them, and that could tip a tied vote.
+  votes: Share,
+  may_use_cable: Bool,
   // All that's overdue. Paying it on the report's date cures the default.
   overdue: Money,
   // The same amount, by whom it's owed to.
@@ -20,7 +35,12 @@ pub data Position {
   upcoming: Money,
   // What the member has paid beyond every call so far.
   credit: Money,
+  // The notices served in the present default.
+  notices: List<ServedNotice>,
 }
+
+// `starts` is the first day of the sanction, unless the default is cured before then.
+pub data ServedNotice { stage: Stage, served: Date, starts: Date }
 
 // `to` is a member that covered, or none for the consortium.
 pub data Owed { to: Text?, principal: Money }
