@@ -23,10 +23,14 @@ pub fn Account.overdue(self) -> Money { @debts.sum(debt => debt.principal) }
 
 pub fn Account.is_in_default(self) -> Bool { @overdue() > 0 }
 
-// Returns how much of the missed calls nobody has covered yet.
-pub fn Account.uncovered(self) -> Balance {
-  @debts.first_where(debt => debt.creditor == :consortium)?.principal else 0
+pub fn Account.principal(self) -> Money { @debts.sum(debt => debt.principal) }
+
+pub fn Account.principal_owed_to(self, creditor: Creditor) -> Balance {
+  @debts.first_where(debt => debt.creditor == creditor)?.principal else 0
 }
+
+// Returns how much of the missed calls nobody has covered yet.
+pub fn Account.uncovered(self) -> Balance { @principal_owed_to(:consortium) }
 
 // Settles the member's part of a call from its credit. Whatever that leaves is overdue.
 pub fn Account.charge(edit self, part: Balance) {
@@ -47,6 +51,11 @@ pub fn Account.cover(edit self, lender: MemberId, advance: Amount) {
   at = @debts.find_where(debt => debt.creditor == :consortium) else panic("something is uncovered")
   @debts[at].principal -= advance
   @add_principal(:member(lender), advance)
+}
+
+// Cancels the debt to a lender that has been given ownership for it.
+pub fn Account.release(edit self, lender: MemberId) {
+  @debts.retain(debt => debt.creditor != :member(lender))
 }
 
 fn Account.add_principal(edit self, creditor: Creditor, principal: Balance) {

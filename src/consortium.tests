@@ -1,3 +1,4 @@
+import ./agreement { Share }
 import ./fixtures { call, cover, day, notice, payment, terms }
 
 const ana = 0
@@ -153,4 +154,93 @@ test "a period that outlasts the calendar is refused" {
   endless.notice_days.votes = 1 << 56
   history = di_misses() + [notice(11, "Di", :votes)]
   expect replay(endless, history, day(11)) fails Refused { problem: :period_too_long, .. }
+}
+
+// ## Forfeiture
+
+// Serves every notice at once, so the share is forfeited 21 days later.
+fn all_notices(on: Int, member: Str) -> List<Entry> {
+  [notice(on, member, :votes), notice(on, member, :use), notice(on, member, :forfeiture)]
+}
+
+fn shares(report: Report) -> List<Share> { report.members.map(member => member.ownership) }
+
+test "a covered share goes to those who covered, in place of their money" {
+  later = all_notices(11, "Di") + [cover(12, "Bo", "Di", 750), cover(12, "Cy", "Di", 250)]
+  expect shares(on_day(31, later)) == [0.4, 0.3, 0.2, 0.1]
+  expect on_day(31, later).members[di].to_cure == 1000
+  report = on_day(each(32, 900), later)
+  expect shares(report) == [0.4, 0.375, 0.225, 0]
+  expect report.members[di].to_cure is none and report.members[di].overdue == 0
+  expect report.transfers.map(moved => (moved.date, moved.to, moved.advance_settled))
+    == [(day(32), "Bo", 750), (day(32), "Cy", 250)]
+}
+
+test "a small advance buys only its own part of the share" {
+  report = on_day(32, all_notices(11, "Di") + [cover(31, "Cy", "Di", 100)])
+  expect shares(report) == [0.44, 0.33, 0.23, 0]
+  expect report.members[di].overdue == 900
+}
+
+test "a cure on the period's last day saves the share, and one a day later doesn't" {
+  expect on_day(40, all_notices(11, "Di") + [payment(31, "Di", 1000)]).members[di].standing == :good
+  late = on_day(40, all_notices(11, "Di") + [payment(32, "Di", 1000)]).members[di]
+  expect late.standing == :forfeited and late.overdue == 0 and not late.may_use_cable
+}
+
+test "a call follows the shares of the day on which it's made" {
+  later = all_notices(11, "Di")
+    + [cover(11, "Ana", "Di", 1000), call(31, 100, due: 40), call(32, 1000, due: 40)]
+  expect on_day(32, later).members.map(member => member.upcoming) == [540, 330, 220, 10]
+}
+
+test "a lender that's in default still gets its part of the share" {
+  later = all_notices(11, "Di") + [cover(11, "Cy", "Di", 1000), call(12, 100, due: 12)]
+  report = on_day(32, later + [cover(13, "Cy", "Di", 10)])
+  expect shares(report) == [0.4, 0.3, 0.3, 0] and report.members[cy].standing == :in_default
+
+  // Everyone misses the second call, so without that cover nobody has paid for all of the share.
+  expect shares(on_day(32, later)) == [0.4, 0.3, 0.2, 0.1]
+}
+
+test "a lender that forfeits on the same day gets no share, and is still repaid" {
+  // Either may be the one that's listed first in the agreement.
+  (lender, borrower) = each(("Cy", "Di"), ("Di", "Cy"))
+  history = [
+    call(1, 1000, due: 10),
+    payment(1, "Ana", 400),
+    payment(1, "Bo", 300),
+    cover(11, lender, borrower, 100),
+    payment(50, borrower, 200),
+  ]
+    + all_notices(11, "Cy")
+    + all_notices(11, "Di")
+  report = replay(terms, history, day(50))
+  expect shares(report) == [0.571428571, 0.428571429, 0, 0]
+  expect report.repayments.map(paid => (paid.to, paid.principal)) == [(lender, 100)]
+}
+
+test "while everyone is in default, a forfeiture waits for someone to pay" {
+  history = [call(1, 1000, due: 10), payment(50, "Cy", 200)]
+    + terms.members.flat_map(member => all_notices(11, member.name))
+  waiting = replay(terms, history, day(49))
+  expect shares(waiting) == [0.4, 0.3, 0.2, 0.1] and waiting.total_votes() == 0
+  report = replay(terms, history, day(90))
+  expect shares(report) == [0, 0, 1, 0]
+  expect report.transfers.all(moved => moved.date == day(51))
+}
+
+test "an advance that's too small to earn any ownership is still owed" {
+  history = [
+    call(1, 1_000_000_000, due: 10),
+    payment(1, "Ana", 400_000_000),
+    cover(11, "Ana", "Di", 0.01),
+  ] + all_notices(11, "Di")
+  expect replay(terms, history, day(32)).members[di].overdue == 100_000_000
+}
+
+test "a member that has forfeited can't cover, or be served a notice" {
+  entry = each(cover(40, "Di", "Bo", 1), notice(40, "Di", :votes))
+  later = all_notices(11, "Di") + [call(35, 100, due: 35), entry]
+  expect on_day(40, later) fails Refused { problem: :has_forfeited("Di"), .. }
 }

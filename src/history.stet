@@ -17,6 +17,7 @@ pub type Problem =
   | due_before_call
   | covers_itself
   | more_than_uncovered(uncovered: Balance)
+  | has_forfeited(Text)
   | not_in_default(Text)
   | notice_repeated
   | stage_skipped(Stage)
@@ -29,6 +30,7 @@ Problem is Shown {
       :due_before_call => "a call can't be due before it's made"
       :covers_itself => "a member can't cover its own default"
       :more_than_uncovered(uncovered) => "only {uncovered} is overdue and uncovered"
+      :has_forfeited(name) => "{name} has already forfeited its share"
       :not_in_default(name) => "{name} has nothing overdue on that day"
       :notice_repeated => "that stage's notice has already been served in this default"
       :stage_skipped(stage) => "notice of {stage.sanction} has to be served first"

@@ -1,12 +1,12 @@
 // The consortium's books, and how each event and the passing of time change them.
 import time { Date, DayNumber }
 import ./account { Account }
-import ./agreement { Agreement, MemberId, Stage }
+import ./agreement { Agreement, MemberId, Share, Stage }
 import ./history { Event, Problem }
 import ./money { Amount, Balance }
 import ./notices { Notices }
-import ./ownership { Ownership }
-import ./report { Owed, Position, Repayment, Report, ServedNotice, Standing }
+import ./ownership { Ownership, Payers }
+import ./report { Owed, Position, Repayment, Report, ServedNotice, Standing, Transfer }
 
 // A funding call that isn't overdue yet, with each member's part of it.
 type OpenCall { due: DayNumber, parts: List<Balance> }
@@ -20,6 +20,7 @@ pub type Ledger {
   notices: List<Notices>,
   open_calls: Heap<OpenCall> = Heap(),
   repayments: List<Repayment> = [],
+  transfers: List<Transfer> = [],
 }
 
 pub fn Ledger.new(terms: Agreement, today: DayNumber) -> Ledger {
@@ -40,7 +41,11 @@ fn Ledger.id_of(self, name: Str) -> MemberId {
   @terms.find_member(name) else fail Problem.unknown_member(name)
 }
 
+// Every member starts with a share, and only a forfeiture takes any of it away.
+fn Ledger.has_forfeited(self, member: MemberId) -> Bool { @ownership.shares[member] == 0 }
+
 fn Ledger.standing(self, member: MemberId) -> Standing {
+  if @has_forfeited(member) { return :forfeited }
   if @notices[member].has_reached(:use, @today) { return :use_suspended }
   if @notices[member].has_reached(:votes, @today) { return :votes_suspended }
   if @accounts[member].is_in_default() { :in_default } else { :good }
@@ -78,17 +83,20 @@ fn Ledger.pay(edit self, payer: MemberId, amount: Amount) {
     }
   }
 
-  if not @accounts[payer].is_in_default() { @notices[payer] = Notices() }
+  is_cured = not @accounts[payer].is_in_default() and not @has_forfeited(payer)
+  if is_cured { @notices[payer] = Notices() }
 }
 
 fn Ledger.cover(edit self, lender: MemberId, defaulter: MemberId, amount: Amount) {
   if lender == defaulter { fail Problem.covers_itself }
+  if @has_forfeited(lender) { fail Problem.has_forfeited(@name_of(lender)) }
   uncovered = @accounts[defaulter].uncovered()
   if amount > uncovered { fail Problem.more_than_uncovered(uncovered) }
   @accounts[defaulter].cover(lender, amount)
 }
 
 fn Ledger.serve_notice(edit self, member: MemberId, stage: Stage) {
+  if @has_forfeited(member) { fail Problem.has_forfeited(@name_of(member)) }
   if not @accounts[member].is_in_default() { fail Problem.not_in_default(@name_of(member)) }
   @notices[member].serve(stage, @today, @terms.notice_days)
 }
@@ -97,9 +105,25 @@ fn Ledger.serve_notice(edit self, member: MemberId, stage: Stage) {
 
 // Moves to the start of `day`, if that's later than today.
 pub fn Ledger.advance_to(edit self, day: DayNumber) {
-  if day <= @today { return }
+  // Tomorrow is never skipped, since today's events may let a waiting forfeiture go ahead.
+  if @today < day { @begin_day(@today + 1) }
+  while @today < day { @begin_day(@next_change(day)) }
+}
+
+// Returns the next day on which a share is due to be forfeited, or `limit` if that's sooner.
+fn Ledger.next_change(self, limit: DayNumber) -> DayNumber {
+  var next = limit
+  for served in @notices {
+    if served.start_of(:forfeiture) is some(start) and start > @today { next = min(next, start) }
+  }
+
+  next
+}
+
+fn Ledger.begin_day(edit self, day: DayNumber) {
   @collect_calls_due_before(day)
   @today = day
+  @forfeit_shares_due()
 }
 
 fn Ledger.collect_calls_due_before(edit self, day: DayNumber) {
@@ -109,6 +133,57 @@ fn Ledger.collect_calls_due_before(edit self, day: DayNumber) {
   }
 }
 
+// ## Forfeiture
+
+fn Ledger.has_run_out_of_time(self, member: MemberId) -> Bool {
+  @notices[member].has_reached(:forfeiture, @today)
+}
+
+fn Ledger.forfeit_shares_due(edit self) {
+  // These are read once, so that the order of one day's forfeitures doesn't matter.
+  paid_up_shares = List.filled_by(@accounts.size, member => {
+    if @accounts[member].is_in_default() { Share(0) } else { @ownership.shares[member] }
+  })
+
+  for member in 0..@accounts.size {
+    if @has_run_out_of_time(member) and not @has_forfeited(member) {
+      @forfeit(member, paid_up_shares)
+    }
+  }
+}
+
+fn Ledger.forfeit(edit self, defaulter: MemberId, paid_up_shares: [Share]) {
+  payers = @payers_for(@accounts[defaulter], paid_up_shares)
+  gains = @ownership.forfeit(defaulter, payers) else return
+  for member, gain in gains {
+    if gain.total() == 0 { continue }
+
+    // An advance that was too small to earn any ownership is still owed.
+    is_settled = gain.for_advance > 0
+    if is_settled { @accounts[defaulter].release(member) }
+    @transfers.push(Transfer {
+      date: @date(),
+      from: @name_of(defaulter),
+      to: @name_of(member),
+      share: gain.total(),
+      advance_settled: if is_settled { payers.advances[member] } else { 0 },
+    })
+  }
+}
+
+// A lender whose own time has run out can't be given ownership, so it's still owed its money.
+fn Ledger.payers_for(self, account: Account, paid_up_shares: [Share]) -> Payers {
+  advances = List.filled_by(@accounts.size, lender => {
+    if @has_run_out_of_time(lender) {
+      Balance(0)
+    } else {
+      account.principal_owed_to(:member(lender))
+    }
+  })
+
+  Payers { advances, shortfall: account.principal() - advances.sum(), paid_up_shares }
+}
+
 // ## Reporting
 
 pub fn Ledger.report(self) -> Report {
@@ -116,6 +191,7 @@ pub fn Ledger.report(self) -> Report {
     date: @date(),
     members: List.filled_by(@accounts.size, member => @position(member)),
     repayments: @repayments,
+    transfers: @transfers,
   }
 }
 
@@ -131,6 +207,7 @@ fn Ledger.position(self, member: MemberId) -> Position {
     ownership: share,
     votes: if standing.may_vote { share } else { 0 },
     may_use_cable: standing.may_use_cable,
+    to_cure: if standing == :forfeited { none } else { account.overdue() },
     overdue: account.overdue(),
     debts: account.debts.filter(debt => debt.principal > 0).map(debt => Owed {
       to: if debt.creditor is :member(lender) { @name_of(lender) } else { none },

@@ -7,6 +7,7 @@ pub data Report {
   date: Date,
   members: List<Position>,      // in the agreement's order
   repayments: List<Repayment>,  // oldest first
+  transfers: List<Transfer>,    // oldest first
 }
 
 // Returns all the votes that can be cast, which is less than one while any are suspended.
@@ -17,6 +18,7 @@ pub table Standing | may_vote: Bool | may_use_cable: Bool {
   in_default       | true           | true
   votes_suspended  | false          | true
   use_suspended    | false          | false
+  forfeited        | false          | false
 }
 
 pub data Position {
@@ -27,7 +29,9 @@ pub data Position {
   // them, and that could tip a tied vote.
   votes: Share,
   may_use_cable: Bool,
-  // All that's overdue. Paying it on the report's date cures the default.
+  // The payment that cures the default on the report's date. A forfeiture can't be cured.
+  to_cure: Money?,
+  // All that's overdue, which a member can still owe after it has forfeited.
   overdue: Money,
   // The same amount, by whom it's owed to.
   debts: List<Owed>,
@@ -35,7 +39,7 @@ pub data Position {
   upcoming: Money,
   // What the member has paid beyond every call so far.
   credit: Money,
-  // The notices served in the present default.
+  // The notices served in the present default, or in the one that ended in forfeiture.
   notices: List<ServedNotice>,
 }
 
@@ -47,3 +51,6 @@ pub data Owed { to: Text?, principal: Money }
 
 // Money that a defaulter paid, and that went to a member that had covered it.
 pub data Repayment { date: Date, from: Text, to: Text, principal: Money }
+
+// Part of a forfeited share, and the advance that it settled, which is 0 if there wasn't one.
+pub data Transfer { date: Date, from: Text, to: Text, share: Share, advance_settled: Money }
