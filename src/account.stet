@@ -1,14 +1,19 @@
 // What one member owes, to whom, and where its payments go.
 import ./agreement { MemberId }
+import ./interest { Interest, YearlyPercent }
 import ./money { Amount, Balance, Money, is_proportional, pay_pro_rata }
 
 // A missed call is owed to the consortium until a member covers it, and then to that member.
 pub type Creditor = consortium | member(MemberId)
 
-pub data Debt { creditor: Creditor, principal: Balance }
+pub data Debt { creditor: Creditor, principal: Balance, interest: Interest = Interest {} }
+
+pub fn Debt.total(self) -> Money { @principal + @interest.due }
 
 // The part of a payment that went to one creditor.
-pub data Payout { creditor: Creditor, principal: Balance }
+pub data Payout { creditor: Creditor, principal: Balance, interest: Balance }
+
+pub fn Payout.total(self) -> Money { @principal + @interest }
 
 pub type Account {
   // What's overdue, with one debt for each creditor.
@@ -19,7 +24,7 @@ pub type Account {
 
 pub fn Account.new() -> Account { Account {} }
 
-pub fn Account.overdue(self) -> Money { @debts.sum(debt => debt.principal) }
+pub fn Account.overdue(self) -> Money { @debts.sum(debt => debt.total()) }
 
 pub fn Account.is_in_default(self) -> Bool { @overdue() > 0 }
 
@@ -66,17 +71,28 @@ fn Account.add_principal(edit self, creditor: Creditor, principal: Balance) {
   }
 }
 
-// Shares a payment among the creditors, and keeps the rest as credit. Returns a payout for each
-// debt.
-pub fn Account.pay(edit self, payment: Amount) -> List<Payout> {
-  principal = pay_pro_rata(payment, @debts.map(debt => debt.principal))
-  payouts = List.filled_by(@debts.size, i => Payout {
-    creditor: @debts[i].creditor,
-    principal: principal[i],
-  })
+pub fn Account.accrue(edit self, rate: YearlyPercent, days: Size) {
+  for edit debt in @debts { debt.interest.accrue(debt.principal, rate, days) }
+}
 
-  for i, edit debt in @debts { debt.principal -= principal[i] }
-  @credit += payment - principal.sum()
+// A payment goes to interest, then principal, then credit. Returns a payout for each debt.
+pub fn Account.pay(edit self, payment: Amount) -> List<Payout> {
+  to_interest = pay_pro_rata(payment, @debts.map(debt => debt.interest.due))
+  after_interest = payment - to_interest.sum()
+  to_principal = pay_pro_rata(after_interest, @debts.map(debt => debt.principal))
+
+  var payouts = List<Payout>()
+  for i, edit debt in @debts {
+    debt.principal -= to_principal[i]
+    debt.interest.due -= to_interest[i]
+    payouts.push(Payout {
+      creditor: debt.creditor,
+      principal: to_principal[i],
+      interest: to_interest[i],
+    })
+  }
+
+  @credit += after_interest - to_principal.sum()
   if not @is_in_default() { @debts.clear() }
   payouts
 }

@@ -1,5 +1,6 @@
 // The terms that the members signed. An Agreement can't be made or read unless it's valid.
 import json { Json }
+import ./interest { YearlyPercent }
 
 // A fraction of the whole cable.
 pub type Share = Decimal(9)
@@ -35,8 +36,11 @@ pub fn NoticeDays.before(self, stage: Stage) -> Size {
   }
 }
 
-pub data Agreement { members: Members, notice_days: NoticeDays }
-  where has_distinct_names(members), "can't have two members with the same name"
+pub data Agreement {
+  members: Members,
+  notice_days: NoticeDays,
+  interest_percent: YearlyPercent = 0,
+} where has_distinct_names(members), "can't have two members with the same name"
 
 pub Agreement is Json
 

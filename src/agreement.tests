@@ -15,6 +15,7 @@ test "an agreement is read from JSON" {
   terms = Agreement.from_json(valid)
   expect terms.members[1] == Member { name: "Bo", share: 0.4 }
   expect Stage.all.map(stage => terms.notice_days.before(stage)) == [10, 20, 30]
+  expect terms.interest_percent == 0
   expect terms.find_member("Bo") == 1
   expect terms.find_member("bo") is none
 }
@@ -29,6 +30,8 @@ test "an invalid agreement is refused, with the reason" {
   expect refusal("Bo", each("", " Bo"))
     == `"members[1].name": can't be blank, or begin or end with a space`
   expect refusal("10", "-1") == `"notice_days.votes": must be at least 0, and not too large`
+  expect refusal(`"members"`, `"interest_percent": -1, "members"`)
+    == `"interest_percent": must be from 0 to 100`
   expect refusal("use", "usage")
     == `"notice_days": line 3: the name at column 32 isn't allowed here`
 }

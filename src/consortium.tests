@@ -1,5 +1,6 @@
-import ./agreement { Share }
+import ./agreement { Member, Share }
 import ./fixtures { call, cover, day, notice, payment, terms }
+import ./money { Money }
 
 const ana = 0
 const bo = 1
@@ -243,4 +244,47 @@ test "a member that has forfeited can't cover, or be served a notice" {
   entry = each(cover(40, "Di", "Bo", 1), notice(40, "Di", :votes))
   later = all_notices(11, "Di") + [call(35, 100, due: 35), entry]
   expect on_day(40, later) fails Refused { problem: :has_forfeited("Di"), .. }
+}
+
+// ## Interest
+
+// At this rate, 1,000 earns 1 a day.
+const with_interest = Agreement { ..terms, interest_percent: 36.5 }
+
+test "the amount to cure grows each day from the due date" {
+  days_late = each(0, 1, 2, 400)
+  report = replay(with_interest, di_misses(), day(10 + days_late))
+  expect report.members[di].to_cure == Money(if days_late == 0 { 0 } else { 1000 + days_late })
+}
+
+test "each missed call bears interest from its own due date" {
+  history = di_misses() + [call(1, 10_000, due: 50), call(1, 10_000, due: 12)]
+  expect replay(with_interest, history, day(60)).members[di].overdue == 3000 + 50 + 10 + 48
+}
+
+test "each advance earns interest from its own date" {
+  history =
+    di_misses() + [cover(20, "Ana", "Di", 600), cover(30, "Bo", "Di", 400), payment(40, "Di", 1030)]
+  report = replay(with_interest, history, day(40))
+  expect report.members[di].standing == :good and report.members[di].credit == 0
+  expect report.repayments.map(paid => (paid.to, paid.principal, paid.interest))
+    == [("Ana", 600, 12), ("Bo", 400, 4)]
+}
+
+test "a payment goes to interest first" {
+  history = di_misses() + [payment(20, "Di", 510)]
+  debts = replay(with_interest, history, day(30)).members[di].debts
+  expect debts.map(debt => (debt.principal, debt.interest)) == [(500, 5)]
+}
+
+test "the most money fits, at the highest rate, for the whole calendar" {
+  first = Date { year: 0, month: 1, day: 1 }
+  last = Date { year: 9999, month: 12, day: 31 }
+  alone = Agreement { ..terms, members: [Member { name: "Ana", share: 1 }], interest_percent: 100 }
+  largest = Entry { date: first, event: :call(9_000_000_000_000, first) }
+  expect replay(alone, [largest], last).members[0].overdue == 90_068_769_863_013_698.63
+  expect replay(alone, [largest, payment(1, "Ana", 0.01)], last) fails Refused {
+    problem: :too_much_money(_),
+    ..,
+  }
 }

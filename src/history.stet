@@ -22,6 +22,7 @@ pub type Problem =
   | notice_repeated
   | stage_skipped(Stage)
   | period_too_long
+  | too_much_money(limit: Balance)
 
 Problem is Shown {
   fn text(self) -> Text {
@@ -35,6 +36,7 @@ Problem is Shown {
       :notice_repeated => "that stage's notice has already been served in this default"
       :stage_skipped(stage) => "notice of {stage.sanction} has to be served first"
       :period_too_long => "the sanction would start after the year 9999"
+      :too_much_money(limit) => "calls and payments can't add up to more than {limit}"
     }
   }
 }

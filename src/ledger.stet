@@ -3,10 +3,14 @@ import time { Date, DayNumber }
 import ./account { Account }
 import ./agreement { Agreement, MemberId, Share, Stage }
 import ./history { Event, Problem }
-import ./money { Amount, Balance }
+import ./money { Amount, Balance, Money }
 import ./notices { Notices }
 import ./ownership { Ownership, Payers }
 import ./report { Owed, Position, Repayment, Report, ServedNotice, Standing, Transfer }
+
+// The most that a history's calls and payments may add up to. Even at 100% for all the years that a
+// date can have, this and its interest fit in a Money.
+const max_turnover: Money = 9_000_000_000_000
 
 // A funding call that isn't overdue yet, with each member's part of it.
 type OpenCall { due: DayNumber, parts: List<Balance> }
@@ -19,6 +23,7 @@ pub type Ledger {
   accounts: List<Account>,
   notices: List<Notices>,
   open_calls: Heap<OpenCall> = Heap(),
+  turnover: Balance = 0,
   repayments: List<Repayment> = [],
   transfers: List<Transfer> = [],
 }
@@ -63,8 +68,14 @@ pub fn Ledger.record(edit self, event: Event) {
   }
 }
 
+fn Ledger.add_turnover(edit self, amount: Amount) {
+  if amount > max_turnover - @turnover { fail Problem.too_much_money(max_turnover) }
+  @turnover += amount
+}
+
 fn Ledger.call(edit self, total: Amount, due: DayNumber) {
   if due < @today { fail Problem.due_before_call }
+  @add_turnover(total)
   @open_calls.push(OpenCall { due, parts: @ownership.apportion(total) }, is_due_sooner)
 }
 
@@ -72,13 +83,15 @@ fn is_due_sooner(a: OpenCall, b: OpenCall) -> Bool { a.due < b.due }
 
 // A lender's own standing plays no part here: it's repaid even if it has since defaulted.
 fn Ledger.pay(edit self, payer: MemberId, amount: Amount) {
+  @add_turnover(amount)
   for payout in @accounts[payer].pay(amount) {
-    if payout.creditor is :member(lender) and payout.principal > 0 {
+    if payout.creditor is :member(lender) and payout.total() > 0 {
       @repayments.push(Repayment {
         date: @date(),
         from: @name_of(payer),
         to: @name_of(lender),
         principal: payout.principal,
+        interest: payout.interest,
       })
     }
   }
@@ -110,9 +123,10 @@ pub fn Ledger.advance_to(edit self, day: DayNumber) {
   while @today < day { @begin_day(@next_change(day)) }
 }
 
-// Returns the next day on which a share is due to be forfeited, or `limit` if that's sooner.
+// Returns the next day on which a call or a forfeiture falls due, or `limit` if that's sooner.
 fn Ledger.next_change(self, limit: DayNumber) -> DayNumber {
   var next = limit
+  if @open_calls.peek() is some(call) { next = min(next, max(call.due, @today + 1)) }
   for served in @notices {
     if served.start_of(:forfeiture) is some(start) and start > @today { next = min(next, start) }
   }
@@ -120,8 +134,10 @@ fn Ledger.next_change(self, limit: DayNumber) -> DayNumber {
   next
 }
 
+// No call may fall due between today and `day`, since a missed one bears interest from today.
 fn Ledger.begin_day(edit self, day: DayNumber) {
   @collect_calls_due_before(day)
+  for edit account in @accounts { account.accrue(@terms.interest_percent, day - @today) }
   @today = day
   @forfeit_shares_due()
 }
@@ -209,9 +225,10 @@ fn Ledger.position(self, member: MemberId) -> Position {
     may_use_cable: standing.may_use_cable,
     to_cure: if standing == :forfeited { none } else { account.overdue() },
     overdue: account.overdue(),
-    debts: account.debts.filter(debt => debt.principal > 0).map(debt => Owed {
+    debts: account.debts.filter(debt => debt.total() > 0).map(debt => Owed {
       to: if debt.creditor is :member(lender) { @name_of(lender) } else { none },
       principal: debt.principal,
+      interest: debt.interest.due,
     }),
     upcoming: called - prepaid,
     credit: account.credit - prepaid,

@@ -47,10 +47,10 @@ pub data Position {
 pub data ServedNotice { stage: Stage, served: Date, starts: Date }
 
 // `to` is a member that covered, or none for the consortium.
-pub data Owed { to: Text?, principal: Money }
+pub data Owed { to: Text?, principal: Money, interest: Money }
 
 // Money that a defaulter paid, and that went to a member that had covered it.
-pub data Repayment { date: Date, from: Text, to: Text, principal: Money }
+pub data Repayment { date: Date, from: Text, to: Text, principal: Money, interest: Money }
 
 // Part of a forfeited share, and the advance that it settled, which is 0 if there wasn't one.
 pub data Transfer { date: Date, from: Text, to: Text, share: Share, advance_settled: Money }
