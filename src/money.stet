@@ -6,7 +6,7 @@ pub type Money = Decimal(2)
 pub type Balance = Money where it >= 0
 
 // What's called, paid or advanced.
-pub type Amount = Money where it > 0
+pub type Amount = Money where it > 0, "must be more than 0"
 
 // Says that `part` is less than a cent from `total * weight / whole`.
 pub spec fn is_proportional(part: Int, total: Int, weight: Int, whole: Int) -> Bool {
