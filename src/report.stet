@@ -1,4 +1,5 @@
 // Where the consortium stands at the end of one day.
+import json { Json }
 import time { Date }
 import ./agreement { Share, Stage }
 import ./money { Money }
@@ -9,6 +10,8 @@ pub data Report {
   repayments: List<Repayment>,  // oldest first
   transfers: List<Transfer>,    // oldest first
 }
+
+pub Report is Json
 
 // Returns all the votes that can be cast, which is less than one while any are suspended.
 pub fn Report.total_votes(self) -> Share { @members.sum(member => member.votes) }
