@@ -24,7 +24,11 @@ pub type Account {
 
 pub fn Account.new() -> Account { Account {} }
 
-pub fn Account.overdue(self) -> Money { @debts.sum(debt => debt.total()) }
+pub fn Account.overdue(self) -> Money {
+  claim result.units == cents_owed(@debts)
+
+  @debts.sum(debt => debt.total())
+}
 
 pub fn Account.is_in_default(self) -> Bool { @overdue() > 0 }
 
@@ -77,22 +81,87 @@ pub fn Account.accrue(edit self, rate: YearlyPercent, days: Size) {
 
 // A payment goes to interest, then principal, then credit. Returns a payout for each debt.
 pub fn Account.pay(edit self, payment: Amount) -> List<Payout> {
+  spec owed = old @debts
+  spec to_cure = cents_owed(owed)
+
+  // No cent is lost or made up, and the debt falls by just what's paid out.
+  claim result.sum(payout => payout.principal.units + payout.interest.units)
+    == min(payment.units, to_cure)
+  claim @credit.units == old @credit.units + max(payment.units - to_cure, 0)
+  claim @overdue().units == max(to_cure - payment.units, 0)
+
+  // What's overdue cures the default, and nothing less does.
+  claim @is_in_default() == (payment.units < to_cure)
+
+  // A cure gives every creditor all that it's owed.
+  claim result.size == owed.size
+  claim every i, payout in result { payout.creditor == owed[i].creditor }
+  claim if payment.units >= to_cure {
+    every i, payout in result {
+      payout.principal == owed[i].principal and payout.interest == owed[i].interest.due
+    }
+  }
+
+  // Any payment repays principal in proportion to what each creditor is owed.
+  claim every i, payout in result {
+    is_proportional(
+      payout.principal.units,
+      result.sum(paid => paid.principal.units),
+      owed[i].principal.units,
+      owed.sum(debt => debt.principal.units),
+    )
+  }
+
   to_interest = pay_pro_rata(payment, @debts.map(debt => debt.interest.due))
   after_interest = payment - to_interest.sum()
   to_principal = pay_pro_rata(after_interest, @debts.map(debt => debt.principal))
 
+  payouts = pay_down(edit @debts, to_principal, to_interest)
+  @credit += after_interest - to_principal.sum()
+  if not @is_in_default() { @debts.clear() }
+  payouts
+}
+
+// Takes the given amounts off each debt.
+fn pay_down(
+  edit debts: List<Debt>,
+  to_principal: [Balance],
+  to_interest: [Balance],
+) -> List<Payout> {
+  require to_principal.size == debts.size, to_interest.size == debts.size
+
+  claim result.size == to_principal.size
+  claim every i, payout in result {
+    payout == Payout {
+      creditor: (old debts)[i].creditor,
+      principal: to_principal[i],
+      interest: to_interest[i],
+    }
+  }
+
+  claim result.sum(payout => payout.principal.units) == cents(to_principal)
+  claim result.sum(payout => payout.interest.units) == cents(to_interest)
+  claim cents_owed(debts) == cents_owed(old debts) - cents(to_principal) - cents(to_interest)
+
   var payouts = List<Payout>()
-  for i, edit debt in @debts {
-    debt.principal -= to_principal[i]
-    debt.interest.due -= to_interest[i]
+  for i in 0..debts.size {
+    invariant cents_owed(debts)
+      == cents_owed(old debts) - cents(to_principal[..i]) - cents(to_interest[..i])
+
+    debts[i].principal -= to_principal[i]
+    debts[i].interest.due -= to_interest[i]
     payouts.push(Payout {
-      creditor: debt.creditor,
+      creditor: debts[i].creditor,
       principal: to_principal[i],
       interest: to_interest[i],
     })
   }
 
-  @credit += after_interest - to_principal.sum()
-  if not @is_in_default() { @debts.clear() }
   payouts
+}
+
+spec fn cents(amounts: [Balance]) -> Int { amounts.sum(amount => amount.units) }
+
+spec fn cents_owed(debts: [Debt]) -> Int {
+  debts.sum(debt => debt.principal.units + debt.interest.due.units)
 }

@@ -31,6 +31,10 @@ pub data Payers {
   paid_up_shares: List<Share>,
 }
 
+spec fn Payers.includes(self, member: Int) -> Bool {
+  @advances[member] > 0 or @paid_up_shares[member] > 0
+}
+
 // What one member receives of a forfeited share.
 pub data Gain { for_advance: Share, for_shortfall: Share }
 
@@ -40,14 +44,50 @@ pub fn Gain.total(self) -> Share { @for_advance + @for_shortfall }
 // none, and moves nothing, if there's a shortfall and nobody is paid up.
 pub fn Ownership.forfeit(edit self, defaulter: MemberId, payers: Payers) -> List<Gain>? {
   require payers.advances.size == @shares.size, payers.paid_up_shares.size == @shares.size
+  require payers.paid_up_shares.all(share => share >= 0)
+
+  // The defaulter loses all of its share or none, and nobody else loses any.
+  claim @shares.size == old @shares.size
+  claim if result is none { @shares == old @shares }
+  claim (result is none)
+    == (payers.shortfall > 0 and payers.paid_up_shares.all(share => share == 0))
+  claim if result is not none and not payers.includes(defaulter) { @shares[defaulter] == 0 }
+  claim every member, share in @shares { member == defaulter or share >= (old @shares)[member] }
+
+  // Only those who paid gain anything.
+  claim every member, share in @shares { payers.includes(member) or share <= (old @shares)[member] }
 
   gains = try divide(@shares[defaulter], payers)
   @shares[defaulter] = 0
-  for member, gain in gains { @shares[member] += gain.total() }
+  for member, gain in gains {
+    invariant @shares.sum(share => share.units) + gained(gains[member..]) == Share(1).units
+
+    @shares[member] += gain.total()
+  }
+
   gains
 }
 
+spec fn gained(gains: [Gain]) -> Int {
+  gains.sum(gain => gain.for_advance.units + gain.for_shortfall.units)
+}
+
 fn divide(share: Share, payers: Payers) -> List<Gain>? {
+  require share >= 0, payers.advances.size == payers.paid_up_shares.size
+
+  claim if result is some(gains) {
+    gains.size == payers.advances.size and gained(gains) == share.units
+  }
+
+  claim if result is some(gains) {
+    every member, gain in gains {
+      gain.for_advance >= 0
+        and gain.for_shortfall >= 0
+        and (gain.for_advance == 0 or payers.advances[member] > 0)
+        and (gain.for_shortfall == 0 or payers.paid_up_shares[member] > 0)
+    }
+  }
+
   weights = payers.advances.map(advance => advance.units) + [payers.shortfall.units]
   by_principal = share.split_by_weights(weights) else panic("a defaulter owes some principal")
   members = payers.advances.size
@@ -57,8 +97,14 @@ fn divide(share: Share, payers: Payers) -> List<Gain>? {
     try by_principal[members].split_by_weights(payers.paid_up_shares.map(owned => owned.units))
   }
 
-  List.filled_by(members, i => Gain {
-    for_advance: by_principal[i],
-    for_shortfall: by_ownership[i],
-  })
+  var gains = List<Gain>()
+  for member in 0..members {
+    invariant gained(gains)
+      == by_principal[..member].sum(part => part.units)
+        + by_ownership[..member].sum(part => part.units)
+
+    gains.push(Gain { for_advance: by_principal[member], for_shortfall: by_ownership[member] })
+  }
+
+  gains
 }
