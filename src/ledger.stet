@@ -16,17 +16,29 @@ const max_turnover: Money = 9_000_000_000_000
 type OpenCall { due: DayNumber, parts: List<Balance> }
 
 pub type Ledger {
-  terms: Agreement,
-  today: DayNumber,
+  pub readonly terms: Agreement,
+  pub readonly today: DayNumber,
   ownership: Ownership,
   // These lists have an item for each member.
   accounts: List<Account>,
-  notices: List<Notices>,
+  pub readonly notices: List<Notices>,
   open_calls: Heap<OpenCall> = Heap(),
   turnover: Balance = 0,
   repayments: List<Repayment> = [],
   transfers: List<Transfer> = [],
 }
+  claim @terms.members.size == @ownership.shares.size == @accounts.size == @notices.size
+  // Every notice allows its whole period.
+  claim every sent in @notices {
+    every notice in sent.served {
+      notice.starts_on > notice.served_on + @terms.notice_days.before(notice.stage)
+    }
+  }
+  // Nobody loses their share before their forfeiture starts.
+  claim every member, sent in @notices {
+    @ownership.shares[member] > 0 or sent.has_reached(:forfeiture, @today)
+  }
+  claim every method { @terms == old @terms }
 
 pub fn Ledger.new(terms: Agreement, today: DayNumber) -> Ledger {
   Ledger {
@@ -60,6 +72,17 @@ fn Ledger.standing(self, member: MemberId) -> Standing {
 
 // Records an event that happened today.
 pub fn Ledger.record(edit self, event: Event) {
+  claim @today == old @today
+
+  // A notice only comes from an event that says it was served today.
+  claim every member, sent in @notices {
+    every notice in sent.served {
+      (old @notices)[member].served.has(notice)
+        or (event == :notice(@terms.members[member].name, notice.stage)
+          and notice.served_on == @today)
+    }
+  }
+
   match event {
     :call(total, due) => @call(total, due.day_number())
     :payment(member, amount) => @pay(@id_of(member), amount)
@@ -116,8 +139,12 @@ fn Ledger.serve_notice(edit self, member: MemberId, stage: Stage) {
 
 // ## Time
 
-// Moves to the start of `day`, if that's later than today.
+// Moves to the start of `day`, unless that's today.
 pub fn Ledger.advance_to(edit self, day: DayNumber) {
+  require day >= @today
+
+  claim @today == day and @notices == old @notices
+
   // Tomorrow is never skipped, since today's events may let a waiting forfeiture go ahead.
   if @today < day { @begin_day(@today + 1) }
   while @today < day { @begin_day(@next_change(day)) }
@@ -136,6 +163,10 @@ fn Ledger.next_change(self, limit: DayNumber) -> DayNumber {
 
 // No call may fall due between today and `day`, since a missed one bears interest from today.
 fn Ledger.begin_day(edit self, day: DayNumber) {
+  require day > @today
+
+  claim @today == day and @notices == old @notices
+
   @collect_calls_due_before(day)
   for edit account in @accounts { account.accrue(@terms.interest_percent, day - @today) }
   @today = day
@@ -156,6 +187,8 @@ fn Ledger.has_run_out_of_time(self, member: MemberId) -> Bool {
 }
 
 fn Ledger.forfeit_shares_due(edit self) {
+  claim @today == old @today and @notices == old @notices
+
   // These are read once, so that the order of one day's forfeitures doesn't matter.
   paid_up_shares = List.filled_by(@accounts.size, member => {
     if @accounts[member].is_in_default() { Share(0) } else { @ownership.shares[member] }
@@ -169,6 +202,10 @@ fn Ledger.forfeit_shares_due(edit self) {
 }
 
 fn Ledger.forfeit(edit self, defaulter: MemberId, paid_up_shares: [Share]) {
+  proved require defaulter < @notices.size, @has_run_out_of_time(defaulter)
+
+  claim @today == old @today and @notices == old @notices
+
   payers = @payers_for(@accounts[defaulter], paid_up_shares)
   gains = @ownership.forfeit(defaulter, payers) else return
   for member, gain in gains {
@@ -203,6 +240,10 @@ fn Ledger.payers_for(self, account: Account, paid_up_shares: [Share]) -> Payers 
 // ## Reporting
 
 pub fn Ledger.report(self) -> Report {
+  claim result.members.size == @terms.members.size
+  claim result.members.sum(position => position.ownership.units) == Share(1).units
+  claim every member, position in result.members { @keeps_rights(member, position) }
+
   Report {
     date: @date(),
     members: List.filled_by(@accounts.size, member => @position(member)),
@@ -211,7 +252,17 @@ pub fn Ledger.report(self) -> Report {
   }
 }
 
+// Says that a member has lost nothing at a stage that it hasn't reached.
+pub spec fn Ledger.keeps_rights(self, member: Int, position: Position) -> Bool {
+  every stage: Stage {
+    if position.is_sanctioned(stage) { @notices[member].has_reached(stage, @today) }
+  }
+}
+
 fn Ledger.position(self, member: MemberId) -> Position {
+  claim result.ownership == @ownership.shares[member]
+  claim @keeps_rights(member, result)
+
   account = @accounts[member]
   standing = @standing(member)
   share = @ownership.shares[member]

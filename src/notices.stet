@@ -13,6 +13,15 @@ pub type Notices { pub readonly served: List<Notice> = [] }
 pub fn Notices.new() -> Notices { Notices {} }
 
 pub fn Notices.serve(edit self, stage: Stage, today: DayNumber, notice_days: NoticeDays) {
+  claim if fails { @served == old @served }
+  claim if succeeds {
+    @served.last() is some(added)
+      and @served == old @served + [added]
+      and added.stage == stage
+      and added.served_on == today
+      and added.starts_on > today + notice_days.before(stage)
+  }
+
   if Int(stage) < @served.size { fail Problem.notice_repeated }
   if Int(stage) > @served.size { fail Problem.stage_skipped(Stage.all[@served.size]) }
 

@@ -46,6 +46,15 @@ pub data Position {
   notices: List<ServedNotice>,
 }
 
+// Says whether the member is without the right that a stage takes away.
+pub fn Position.is_sanctioned(self, stage: Stage) -> Bool {
+  match stage {
+    :votes => @votes == 0 or @votes < @ownership
+    :use => not @may_use_cable
+    :forfeiture => @ownership == 0
+  }
+}
+
 // `starts` is the first day of the sanction, unless the default is cured before then.
 pub data ServedNotice { stage: Stage, served: Date, starts: Date }
 
