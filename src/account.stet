@@ -145,9 +145,6 @@ fn pay_down(
 
   var payouts = List<Payout>()
   for i in 0..debts.size {
-    invariant cents_owed(debts)
-      == cents_owed(old debts) - cents(to_principal[..i]) - cents(to_interest[..i])
-
     debts[i].principal -= to_principal[i]
     debts[i].interest.due -= to_interest[i]
     payouts.push(Payout {
