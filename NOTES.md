@@ -18,3 +18,28 @@ SPEC.md is silent on each of these. The answer after it is what the program does
 5. If I pay the amount that's reported today, my default is cured. A cent less doesn't cure it.
 6. No cent of a payment is lost or made up.
 7. A forfeited share goes only to members who paid, and nobody else's share shrinks.
+
+## Other rules
+Dates
+- Entries are taken by date, and those of one day in the order listed. Those after the report's date have to be readable, but aren't replayed.
+- A call is overdue from the day after it's due. It can't be due before it's made.
+- A notice period is in calendar days, and doesn't count the day of service. Ten days' notice on the 1st ends with the 11th, and the sanction starts on the 12th, before that day's payments.
+- Notices may be served together, but only in the stages' order. A stage whose period ends first waits for the one before it.
+- A notice is refused if the member has nothing overdue, has forfeited, or already has that stage's notice in this default.
+
+Money
+- A call is divided by the shares of the day on which it's made. A suspended member still pays its part.
+- A payment goes to interest, then to overdue principal, and only then toward calls that aren't yet overdue. It can't be earmarked for a call. What's left is held as credit.
+- The consortium and the members that covered rank equally in a part payment.
+- Interest is for actual days over 365, from the due date, rounded down to a cent for each creditor. It's the consortium's until the amount is covered.
+- Cover is refused beyond what's overdue and uncovered, and from the defaulter itself or a member that has forfeited. A member that's in default may cover another.
+- The program records the cover that was given. Not covering isn't itself a default.
+- When a sum or a share is divided, leftover cents or billionths go to the largest remainders. A tie goes to the member listed first, or in a repayment to the older creditor.
+- A history's calls and payments may add up to 9 trillion, so that any interest on them still fits in 64 bits.
+
+Votes and forfeiture
+- A member's votes equal its ownership. The text report shows them as a rounded percentage of the votes that aren't suspended.
+- A forfeiture is final. Later payments reduce what's still owed, and restore nothing.
+- A lender that's in default still gets its part of a forfeited share. One whose own forfeiture date has come doesn't, and is still owed its money. So is one whose advance was too small to earn a billionth.
+- If part of a share would go to the members who aren't in default, and there are none, the whole forfeiture waits. It goes ahead on the day after someone cures, or covers the rest, and can be cured until then.
+- Names in the history must match the agreement's exactly, apart from spaces around them.
