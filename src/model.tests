@@ -1,13 +1,13 @@
 // A slow, plain version of the rules for four members. It walks through every day, keeps its books
 // in whole cents and billionths, and calls none of the library's logic.
 import random
-import ./agreement { Agreement, NoticeDays, Stage }
+import ./agreement { Agreement, NoticeDays, Share, Stage }
 import ./consortium { replay }
 import ./fixtures { call, cover, day, notice, payment, terms }
 import ./history { Entry, Refused }
 import ./interest { Percent }
 import ./money { Money }
-import ./report { Report, Standing }
+import ./report { Owed, Position, Repayment, Report, ServedNotice, Standing, Transfer }
 
 const members = [0, 1, 2, 3]
 
@@ -34,10 +34,11 @@ data Model {
   percent: Int,
   parties: List<Party>,
   today: Int = 0,
-  // Each is a day, a payer, a receiver, and the cents or the billionths.
-  repaid: List<(Int, Int, Int, Int)> = [],
-  moved: List<(Int, Int, Int, Int)> = [],
+  repaid: List<Repayment> = [],
+  moved: List<Transfer> = [],
 }
+
+fn name(member: Int) -> Text { terms.members[member].name }
 
 // Rounds down, and gives out the rest a unit at a time to whoever is furthest below their part.
 fn split(total: Int, weights: [Int]) -> List<Int> {
@@ -108,7 +109,16 @@ fn Model.forfeit(edit self, loser: Int, good_shares: [Int]) {
     gain = bought[member] + inherited[member]
     @parties[member].share += gain
     @parties[loser].share -= gain
-    if gain > 0 { @moved.push((@today, loser, member, gain)) }
+    if gain > 0 {
+      @moved.push(Transfer {
+        date: day(@today),
+        from: name(loser),
+        to: name(member),
+        share: Share.units(gain),
+        advance_settled: Money.units(if bought[member] > 0 { advances[member] } else { 0 }),
+      })
+    }
+
     if bought[member] > 0 {
       @parties[loser].loans.retain(loan => loan.creditor != member)
     }
@@ -141,7 +151,13 @@ fn Model.pay(edit self, payer: Int, cents: Int) -> Bool {
     loan.principal -= to_principal[i]
     paid = to_interest[i] + to_principal[i]
     if loan.creditor != the_consortium and paid > 0 {
-      @repaid.push((@today, payer, loan.creditor, paid))
+      @repaid.push(Repayment {
+        date: day(@today),
+        from: name(payer),
+        to: name(loan.creditor),
+        principal: Money.units(to_principal[i]),
+        interest: Money.units(to_interest[i]),
+      })
     }
   }
 
@@ -169,9 +185,53 @@ fn Model.serve(edit self, member: Int, stage: Int) -> Bool {
   true
 }
 
-// ## Comparing the library with the model
+// ## What the model reports
 
-fn name(member: Int) -> Text { terms.members[member].name }
+fn Model.notice(self, member: Int, stage: Int) -> ServedNotice {
+  served_on = @parties[member].served_on
+  var starts = served_on[stage]
+  while any i in 0..=stage { starts - served_on[i] <= @periods[i] } { starts += 1 }
+  ServedNotice { stage: Stage.all[stage], served: day(served_on[stage]), starts: day(starts) }
+}
+
+fn Loan.reported(self) -> Owed {
+  Owed {
+    to: if @creditor == the_consortium { none } else { name(@creditor) },
+    principal: Money.units(@principal),
+    interest: Money.units(@interest_parts / per_cent),
+  }
+}
+
+fn Model.position(self, member: Int) -> Position {
+  party = @parties[member]
+  left_to_pay = party.bills.sum(bill => bill.cents) - party.credit
+  Position {
+    name: name(member),
+    standing: @standing(member),
+    ownership: Share.units(party.share),
+    votes: Share.units(if @is_past(member, 1) { 0 } else { party.share }),
+    may_use_cable: not @is_past(member, 2),
+    to_cure: if party.is_out { none } else { Money.units(party.owes()) },
+    overdue: Money.units(party.owes()),
+    debts: party.loans
+      .map(loan => loan.reported())
+      .filter(owed => owed.principal > 0 or owed.interest > 0),
+    upcoming: Money.units(max(left_to_pay, 0)),
+    credit: Money.units(max(-left_to_pay, 0)),
+    notices: List.filled_by(party.served_on.size, stage => @notice(member, stage)),
+  }
+}
+
+fn Model.report(self) -> Report {
+  Report {
+    date: day(@today),
+    members: members.map(member => @position(member)),
+    repayments: @repaid,
+    transfers: @moved,
+  }
+}
+
+// ## Comparing the library with the model
 
 // Tries a random event on the model. Returns its entry, and whether the model accepted it.
 fn Model.try_random_event(edit self, edit rng: random.Rng) -> (Entry, Bool) {
@@ -201,28 +261,7 @@ fn Model.try_random_event(edit self, edit rng: random.Rng) -> (Entry, Bool) {
 
 fn Model.expect_same(self, found: Report) {
   expect found.members.sum(position => position.ownership) == 1
-  for member, position in found.members {
-    party = @parties[member]
-    expect position.standing == @standing(member)
-    expect position.ownership.units == party.share
-    expect position.votes.units == if @is_past(member, 1) { 0 } else { party.share }
-    expect position.may_use_cable != @is_past(member, 2)
-    expect position.to_cure?.units == if party.is_out { none } else { party.owes() }
-    expect position.overdue.units == party.owes()
-    expect position.debts.sum(debt => debt.principal + debt.interest) == position.overdue
-    expect (position.upcoming - position.credit).units
-      == party.bills.sum(bill => bill.cents) - party.credit
-    for lender in members {
-      lent = position.debts.filter(debt => debt.to == name(lender)).sum(debt => debt.principal)
-      expect lent.units == party.borrowed_from(lender)
-    }
-  }
-
-  expect found.repayments.map(
-    paid => (paid.date, paid.from, paid.to, (paid.principal + paid.interest).units)
-  ) == @repaid.map(((on, from, to, cents)) => (day(on), name(from), name(to), cents))
-  expect found.transfers.map(part => (part.date, part.from, part.to, part.share.units))
-    == @moved.map(((on, from, to, share)) => (day(on), name(from), name(to), share))
+  expect found == @report()
 }
 
 // Compares the two along one random history, and returns the model at its end.
