@@ -1,10 +1,11 @@
 // A slow, plain version of the rules for four members. It walks through every day, keeps its books
 // in whole cents and billionths, and calls none of the library's logic.
 import random
+import time { Date }
 import ./agreement { Agreement, NoticeDays, Share, Stage }
 import ./consortium { replay }
 import ./fixtures { call, cover, day, notice, payment, terms }
-import ./history { Entry, Refused }
+import ./history { Entry, Problem, Refused }
 import ./interest { Percent }
 import ./money { Money }
 import ./report { Owed, Position, Repayment, Report, ServedNotice, Standing, Transfer }
@@ -16,6 +17,9 @@ const the_consortium = -1
 
 // Interest is counted in these parts of a cent, so a cent earns one a day for each percent.
 const per_cent = 36_500
+
+// The most cents that calls and payments may add up to.
+const most_cents = 900_000_000_000_000
 
 data Loan { creditor: Int, principal: Int, interest_parts: Int = 0 }
 data Bill { due: Int, cents: Int }
@@ -34,11 +38,18 @@ data Model {
   percent: Int,
   parties: List<Party>,
   today: Int = 0,
+  cents_recorded: Int = 0,
   repaid: List<Repayment> = [],
   moved: List<Transfer> = [],
+  refused: List<Problem> = [],
 }
 
-fn name(member: Int) -> Text { terms.members[member].name }
+// This number stands for someone who isn't in the agreement.
+const stranger = 4
+
+fn name(member: Int) -> Text {
+  if member == stranger { "Ed" } else { terms.members[member].name }
+}
 
 // Rounds down, and gives out the rest a unit at a time to whoever is furthest below their part.
 fn split(total: Int, weights: [Int]) -> List<Int> {
@@ -127,19 +138,24 @@ fn Model.forfeit(edit self, loser: Int, good_shares: [Int]) {
   @parties[loser].is_out = true
 }
 
-// Each of these four returns false, and does nothing, if the event is to be refused.
+// Each of these four returns the problem, and does nothing, if the event is to be refused.
 
-fn Model.call(edit self, cents: Int, due: Int) -> Bool {
-  if due < @today { return false }
+fn Model.call(edit self, cents: Int, due: Int) -> Problem? {
+  if due < @today { return :due_before_call }
+  if @cents_recorded + cents > most_cents { return :too_much_money(Money.units(most_cents)) }
+  @cents_recorded += cents
   parts = split(cents, @parties.map(party => party.share))
   for member in members {
     @parties[member].bills.push(Bill { due, cents: parts[member] })
   }
 
-  true
+  none
 }
 
-fn Model.pay(edit self, payer: Int, cents: Int) -> Bool {
+fn Model.pay(edit self, payer: Int, cents: Int) -> Problem? {
+  if payer == stranger { return :unknown_member("Ed") }
+  if @cents_recorded + cents > most_cents { return :too_much_money(Money.units(most_cents)) }
+  @cents_recorded += cents
   edit party = @parties[payer]
   interests = party.loans.map(loan => loan.interest_parts / per_cent)
   principals = party.loans.map(loan => loan.principal)
@@ -167,22 +183,29 @@ fn Model.pay(edit self, payer: Int, cents: Int) -> Bool {
     if not party.is_out { party.served_on.clear() }
   }
 
-  true
+  none
 }
 
-fn Model.cover(edit self, lender: Int, borrower: Int, cents: Int) -> Bool {
-  if lender == borrower or @parties[lender].is_out { return false }
-  if cents > @parties[borrower].borrowed_from(the_consortium) { return false }
+fn Model.cover(edit self, lender: Int, borrower: Int, cents: Int) -> Problem? {
+  if lender == stranger or borrower == stranger { return :unknown_member("Ed") }
+  if lender == borrower { return :covers_itself }
+  if @parties[lender].is_out { return :has_forfeited(name(lender)) }
+  gap = @parties[borrower].borrowed_from(the_consortium)
+  if cents > gap { return :more_than_uncovered(Money.units(gap)) }
   @parties[borrower].borrow(the_consortium, -cents)
   @parties[borrower].borrow(lender, cents)
-  true
+  none
 }
 
-fn Model.serve(edit self, member: Int, stage: Int) -> Bool {
+fn Model.serve(edit self, member: Int, stage: Int) -> Problem? {
+  if member == stranger { return :unknown_member("Ed") }
   edit party = @parties[member]
-  if party.is_out or party.owes() == 0 or party.served_on.size != stage { return false }
+  if party.is_out { return :has_forfeited(name(member)) }
+  if party.owes() == 0 { return :not_in_default(name(member)) }
+  if stage < party.served_on.size { return :notice_repeated }
+  if stage > party.served_on.size { return :stage_skipped(Stage.all[party.served_on.size]) }
   party.served_on.push(@today)
-  true
+  none
 }
 
 // ## What the model reports
@@ -233,30 +256,54 @@ fn Model.report(self) -> Report {
 
 // ## Comparing the library with the model
 
-// Tries a random event on the model. Returns its entry, and whether the model accepted it.
-fn Model.try_random_event(edit self, edit rng: random.Rng) -> (Entry, Bool) {
+// Tries a random event on the model. Returns its entry, and why the model refused it if it did.
+fn Model.try_random_event(edit self, edit rng: random.Rng) -> (Entry, Problem?) {
   (member, other) = (rng.below(4), rng.below(4))
   cents = 1 + rng.below([3, 1000, 1_000_000][rng.below(3)])
+  if rng.below(20) == 0 { return @try_rare_mistake(rng.below(6), member) }
   match rng.below(10) {
-    0 => {
-      due = @today + rng.below(12) - 1
-      (call(@today, Money.units(cents), due), @call(cents, due))
-    }
+    0 => @try_call(cents, @today + rng.below(12) - 1)
     1..=3 => {
       to_cure = @parties[member].owes()
-      paid = max(1, [cents, to_cure, to_cure - 1][rng.below(3)])
-      (payment(@today, name(member), Money.units(paid)), @pay(member, paid))
+      @try_payment(member, max(1, [cents, to_cure, to_cure - 1][rng.below(3)]))
     }
     4..=6 => {
       gap = @parties[other].borrowed_from(the_consortium)
-      lent = max(1, [cents, gap, gap / 2][rng.below(3)])
-      (cover(@today, name(member), name(other), Money.units(lent)), @cover(member, other, lent))
+      @try_cover(member, other, max(1, [cents, gap, gap / 2, gap + 1][rng.below(4)]))
     }
     else => {
       stage = if rng.below(4) == 0 { rng.below(3) } else { @parties[member].served_on.size % 3 }
-      (notice(@today, name(member), Stage.all[stage]), @serve(member, stage))
+      @try_notice(member, stage)
     }
   }
+}
+
+fn Model.try_rare_mistake(edit self, kind: Int, member: Int) -> (Entry, Problem?) {
+  a_cent_too_much = most_cents - @cents_recorded + 1
+  match kind {
+    0 => @try_call(a_cent_too_much, @today)
+    1 => @try_payment(member, a_cent_too_much)
+    2 => @try_payment(stranger, 1)
+    3 => @try_cover(stranger, member, 1)
+    4 => @try_cover(member, stranger, 1)
+    else => @try_notice(stranger, 0)
+  }
+}
+
+fn Model.try_call(edit self, cents: Int, due: Int) -> (Entry, Problem?) {
+  (call(@today, Money.units(cents), due), @call(cents, due))
+}
+
+fn Model.try_payment(edit self, payer: Int, cents: Int) -> (Entry, Problem?) {
+  (payment(@today, name(payer), Money.units(cents)), @pay(payer, cents))
+}
+
+fn Model.try_cover(edit self, lender: Int, borrower: Int, cents: Int) -> (Entry, Problem?) {
+  (cover(@today, name(lender), name(borrower), Money.units(cents)), @cover(lender, borrower, cents))
+}
+
+fn Model.try_notice(edit self, member: Int, stage: Int) -> (Entry, Problem?) {
+  (notice(@today, name(member), Stage.all[stage]), @serve(member, stage))
 }
 
 fn Model.expect_same(self, found: Report) {
@@ -283,20 +330,36 @@ fn compare_on_history(seed: u64) -> Model {
     interest_percent: Percent(model.percent),
   }
 
-  var entries = List<Entry>()
+  var entries = List<Entry>(), past_reports = List<Report>()
   for _ in 0..120 {
-    for _ in 0..[0, 0, 0, 0, 1, 1, 2, 9][rng.below(8)] { model.next_day() }
-    (entry, is_accepted) = model.try_random_event(edit rng)
-    if is_accepted {
-      entries.push(entry)
-    } else {
-      expect replay(agreed, entries + [entry], day(model.today)) fails Refused { .. }
+    for _ in 0..[0, 0, 0, 0, 1, 1, 2, 9][rng.below(8)] {
+      past_reports.push(model.report())
+      model.next_day()
+    }
+
+    // An entry may be listed anywhere after the earlier ones of its own day.
+    (entry, verdict) = model.try_random_event(edit rng)
+    earliest = (entries.find_last_where(listed => listed.date == entry.date) else -1) + 1
+    index = earliest + rng.below(entries.size - earliest + 1)
+    entries.insert(index, entry)
+    if verdict is some(problem) {
+      expect refusal(agreed, entries, day(model.today)) == Refused { index, problem }
+      model.refused.push(problem)
+      _ = entries.remove(index)
     }
 
     model.expect_same(replay(agreed, entries, day(model.today)))
   }
 
+  // This covers the days on which nothing was recorded, and shows that later entries are left out.
+  for past in past_reports { expect replay(agreed, entries, past.date) == past }
+
   model
+}
+
+fn refusal(agreed: Agreement, entries: [Entry], today: Date) -> Refused? {
+  _ = replay(agreed, entries, today) catch refused { return refused }
+  none
 }
 
 test "the library agrees with the model" (seed: u64) {
@@ -304,10 +367,18 @@ test "the library agrees with the model" (seed: u64) {
   _ = compare_on_history(seed)
 }
 
-test "the random histories often reach repayments and forfeitures" {
+test "the random histories often reach repayments, forfeitures and refusals" {
   set_time_limit(120s)
   ends = List.filled_by(100, seed => compare_on_history(u64(seed)))
   expect ends.count(model => not model.repaid.is_empty()) >= 30
   expect ends.count(model => not model.moved.is_empty()) >= 30
   expect ends.count(model => model.parties.count(party => party.is_out) >= 2) >= 5
+
+  // A period that's too long has a test of its own.
+  refused = ends.flat_map(model => model.refused)
+  expect refused.has(:unknown_member("Ed")) and refused.has(:due_before_call)
+  expect refused.has(:covers_itself) and refused.has(:more_than_uncovered(0))
+  expect refused.has(:has_forfeited("Di")) and refused.has(:not_in_default("Di"))
+  expect refused.has(:notice_repeated) and refused.has(:stage_skipped(:use))
+  expect refused.any(problem => problem is :too_much_money(_))
 }
