@@ -16,25 +16,48 @@ pub data Payout { creditor: Creditor, principal: Balance, interest: Balance }
 pub fn Payout.total(self) -> Money { @principal + @interest }
 
 pub type Account {
-  // What's overdue, with one debt for each creditor.
+  // What's overdue, oldest creditor first.
   pub readonly debts: List<Debt> = [],
   // What has been paid ahead, and is held for the next calls to fall due.
   pub readonly credit: Balance = 0,
+}
+  // No creditor has two debts, so the first that's found is all that it's owed.
+  claim every i in 0..@debts.size {
+    every j in 0..i { @debts[i].creditor != @debts[j].creditor }
+  }
+
+// The cents that are overdue, to all creditors.
+pub spec fn Account.owes(self) -> Int { cents_owed(@debts) }
+
+// The cents of principal that the member owes to one creditor.
+pub spec fn Account.principal_to(self, creditor: Creditor) -> Int {
+  @debts.sum(debt => if debt.creditor == creditor { debt.principal.units } else { 0 })
+}
+
+// The cents of interest that the member owes to one creditor.
+pub spec fn Account.interest_to(self, creditor: Creditor) -> Int {
+  @debts.sum(debt => if debt.creditor == creditor { debt.interest.due.units } else { 0 })
 }
 
 pub fn Account.new() -> Account { Account {} }
 
 pub fn Account.overdue(self) -> Money {
-  claim result.units == cents_owed(@debts)
+  claim result.units == @owes()
 
   @debts.sum(debt => debt.total())
 }
 
-pub fn Account.is_in_default(self) -> Bool { @overdue() > 0 }
+pub fn Account.is_in_default(self) -> Bool {
+  claim result == (@owes() > 0)
+
+  @overdue() > 0
+}
 
 pub fn Account.principal(self) -> Money { @debts.sum(debt => debt.principal) }
 
 pub fn Account.principal_owed_to(self, creditor: Creditor) -> Balance {
+  claim result.units == @principal_to(creditor)
+
   @debts.first_where(debt => debt.creditor == creditor)?.principal else 0
 }
 
@@ -43,7 +66,16 @@ pub fn Account.uncovered(self) -> Balance { @principal_owed_to(:consortium) }
 
 // Settles the member's part of a call from its credit. Whatever that leaves is overdue.
 pub fn Account.charge(edit self, part: Balance) {
-  claim @overdue() - @credit == old @overdue() - old @credit + part
+  claim @owes() - @credit.units == old @owes() - old @credit.units + part.units
+  claim @credit.units == max(old @credit.units - part.units, 0)
+
+  // A missed call is owed to the consortium, and leaves every advance as it was.
+  claim every creditor: Creditor {
+    @principal_to(creditor) - old @principal_to(creditor)
+      == if creditor == :consortium { max(part.units - old @credit.units, 0) } else { 0 }
+  }
+
+  claim every creditor: Creditor { @interest_to(creditor) == old @interest_to(creditor) }
 
   from_credit = min(part, @credit)
   @credit -= from_credit
@@ -55,7 +87,17 @@ pub fn Account.cover(edit self, lender: MemberId, advance: Amount) {
   require advance <= @uncovered()
 
   // Being covered changes whom the member owes, and not how much.
-  claim @overdue() == old @overdue() and @credit == old @credit
+  claim @owes() == old @owes() and @credit == old @credit
+
+  // The advance is now owed to its lender in place of the consortium, and no other debt changes.
+  claim every creditor: Creditor {
+    @principal_to(creditor) - old @principal_to(creditor) == match creditor {
+      :consortium => -advance.units
+      :member(member) => if member == lender { advance.units } else { 0 }
+    }
+  }
+
+  claim every creditor: Creditor { @interest_to(creditor) == old @interest_to(creditor) }
 
   at = @debts.find_where(debt => debt.creditor == :consortium) else panic("something is uncovered")
   @debts[at].principal -= advance
@@ -64,6 +106,15 @@ pub fn Account.cover(edit self, lender: MemberId, advance: Amount) {
 
 // Cancels the debt to a lender that has been given ownership for it.
 pub fn Account.release(edit self, lender: MemberId) {
+  claim every creditor: Creditor {
+    if creditor == :member(lender) {
+      @principal_to(creditor) == 0 and @interest_to(creditor) == 0
+    } else {
+      @principal_to(creditor) == old @principal_to(creditor)
+        and @interest_to(creditor) == old @interest_to(creditor)
+    }
+  }
+
   @debts.retain(debt => debt.creditor != :member(lender))
 }
 
@@ -76,6 +127,9 @@ fn Account.add_principal(edit self, creditor: Creditor, principal: Balance) {
 }
 
 pub fn Account.accrue(edit self, rate: YearlyPercent, days: Size) {
+  claim every creditor: Creditor { @principal_to(creditor) == old @principal_to(creditor) }
+  claim @owes() >= old @owes() and @credit == old @credit
+
   for edit debt in @debts { debt.interest.accrue(debt.principal, rate, days) }
 }
 
@@ -88,10 +142,10 @@ pub fn Account.pay(edit self, payment: Amount) -> List<Payout> {
   claim result.sum(payout => payout.principal.units + payout.interest.units)
     == min(payment.units, to_cure)
   claim @credit.units == old @credit.units + max(payment.units - to_cure, 0)
-  claim @overdue().units == max(to_cure - payment.units, 0)
+  claim @owes() == max(to_cure - payment.units, 0)
 
   // What's overdue cures the default, and nothing less does.
-  claim @is_in_default() == (payment.units < to_cure)
+  claim (@owes() > 0) == (payment.units < to_cure)
 
   // A cure gives every creditor all that it's owed.
   claim result.size == owed.size
@@ -100,6 +154,12 @@ pub fn Account.pay(edit self, payment: Amount) -> List<Payout> {
     every i, payout in result {
       payout.principal == owed[i].principal and payout.interest == owed[i].interest.due
     }
+  }
+
+  // What each creditor is owed falls by its own payout.
+  claim every payout in result {
+    @principal_to(payout.creditor) == old @principal_to(payout.creditor) - payout.principal.units
+      and @interest_to(payout.creditor) == old @interest_to(payout.creditor) - payout.interest.units
   }
 
   // Any payment repays principal in proportion to what each creditor is owed.
@@ -137,6 +197,13 @@ fn pay_down(
       principal: to_principal[i],
       interest: to_interest[i],
     }
+  }
+
+  claim debts.size == old debts.size
+  claim every i, debt in debts {
+    debt.creditor == (old debts)[i].creditor
+      and debt.principal.units == (old debts)[i].principal.units - to_principal[i].units
+      and debt.interest.due.units == (old debts)[i].interest.due.units - to_interest[i].units
   }
 
   claim result.sum(payout => payout.principal.units) == cents(to_principal)
