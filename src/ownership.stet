@@ -1,6 +1,6 @@
 // Who owns how much of the cable.
 import ./agreement { MemberId, Members, Share }
-import ./money { Amount, Balance }
+import ./money { Amount, Balance, is_proportional }
 
 // Each member's share, in the agreement's order.
 pub type Ownership { pub readonly shares: List<Share> }
@@ -15,6 +15,9 @@ pub fn Ownership.new(members: Members) -> Ownership {
 pub fn Ownership.apportion(self, total: Amount) -> List<Balance> {
   claim result.size == @shares.size
   claim result.sum(part => part.units) == total.units
+  claim every member, part in result {
+    is_proportional(part.units, total.units, @shares[member].units, Share(1).units)
+  }
 
   parts =
     total.split_by_weights(@shares.map(share => share.units)) else panic("the shares add up to one")
@@ -31,7 +34,7 @@ pub data Payers {
   paid_up_shares: List<Share>,
 }
 
-spec fn Payers.includes(self, member: Int) -> Bool {
+pub spec fn Payers.includes(self, member: Int) -> Bool {
   @advances[member] > 0 or @paid_up_shares[member] > 0
 }
 
@@ -39,6 +42,26 @@ spec fn Payers.includes(self, member: Int) -> Bool {
 pub data Gain { for_advance: Share, for_shortfall: Share }
 
 pub fn Gain.total(self) -> Share { @for_advance + @for_shortfall }
+
+// Says that `gains` divide a share by the unpaid principal. Each lender gets its advance's part of
+// it, and the shortfall's part goes to the paid-up members by ownership.
+pub spec fn is_fair_division(gains: [Gain], share: Share, payers: Payers) -> Bool {
+  principal = payers.advances.sum(advance => advance.units) + payers.shortfall.units
+  for_shortfall = gains.sum(gain => gain.for_shortfall.units)
+  paid_up = payers.paid_up_shares.sum(owned => owned.units)
+  gains.size == payers.advances.size == payers.paid_up_shares.size
+    and gained(gains) == share.units
+    and is_proportional(for_shortfall, share.units, payers.shortfall.units, principal)
+    and every member, gain in gains {
+      is_proportional(gain.for_advance.units, share.units, payers.advances[member].units, principal)
+        and is_proportional(
+          gain.for_shortfall.units,
+          for_shortfall,
+          payers.paid_up_shares[member].units,
+          paid_up,
+        )
+    }
+}
 
 // Moves all of a defaulter's share to those who paid, and returns what each member gained. Returns
 // none, and moves nothing, if there's a shortfall and nobody is paid up.
@@ -57,6 +80,17 @@ pub fn Ownership.forfeit(edit self, defaulter: MemberId, payers: Payers) -> List
   // Only those who paid gain anything.
   claim every member, share in @shares { payers.includes(member) or share <= (old @shares)[member] }
 
+  // Each gains in proportion to what it paid, and its share grows by just that.
+  claim if result is some(gains) {
+    is_fair_division(gains, (old @shares)[defaulter], payers) and every member, gain in gains {
+      gain.for_advance >= 0
+        and gain.for_shortfall >= 0
+        and (member == defaulter
+          or @shares[member].units
+            == (old @shares)[member].units + gain.for_advance.units + gain.for_shortfall.units)
+    }
+  }
+
   gains = try divide(@shares[defaulter], payers)
   @shares[defaulter] = 0
   for member, gain in gains {
@@ -74,11 +108,9 @@ spec fn gained(gains: [Gain]) -> Int {
 
 fn divide(share: Share, payers: Payers) -> List<Gain>? {
   require share >= 0, payers.advances.size == payers.paid_up_shares.size
+  require payers.paid_up_shares.all(owned => owned >= 0)
 
-  claim if result is some(gains) {
-    gains.size == payers.advances.size and gained(gains) == share.units
-  }
-
+  claim if result is some(gains) { is_fair_division(gains, share, payers) }
   claim if result is some(gains) {
     every member, gain in gains {
       gain.for_advance >= 0
@@ -97,14 +129,46 @@ fn divide(share: Share, payers: Payers) -> List<Gain>? {
     try by_principal[members].split_by_weights(payers.paid_up_shares.map(owned => owned.units))
   }
 
+  spec principal = payers.advances.sum(advance => advance.units) + payers.shortfall.units
+  spec paid_up = payers.paid_up_shares.sum(owned => owned.units)
+  spec for_shortfall = by_principal[members].units
+  prove weights.sum() == principal and principal > 0
+  prove is_proportional(for_shortfall, share.units, payers.shortfall.units, principal)
+  prove by_ownership.sum(part => part.units) == for_shortfall
+  prove every member in 0..members {
+    is_proportional(
+      by_principal[member].units,
+      share.units,
+      payers.advances[member].units,
+      principal,
+    )
+  }
+
+  prove every member in 0..members {
+    is_proportional(
+      by_ownership[member].units,
+      for_shortfall,
+      payers.paid_up_shares[member].units,
+      paid_up,
+    )
+  }
+
   var gains = List<Gain>()
   for member in 0..members {
     invariant gained(gains)
       == by_principal[..member].sum(part => part.units)
         + by_ownership[..member].sum(part => part.units)
+    invariant gains.sum(gain => gain.for_shortfall.units)
+      == by_ownership[..member].sum(part => part.units)
+    invariant gains.size == member
+    invariant every i, gain in gains {
+      gain.for_advance == by_principal[i] and gain.for_shortfall == by_ownership[i]
+    }
 
     gains.push(Gain { for_advance: by_principal[member], for_shortfall: by_ownership[member] })
   }
 
+  prove gained(gains) == share.units
+  prove gains.sum(gain => gain.for_shortfall.units) == for_shortfall
   gains
 }
