@@ -29,6 +29,8 @@ pub type Account {
 // The cents that are overdue, to all creditors.
 pub spec fn Account.owes(self) -> Int { cents_owed(@debts) }
 
+pub spec fn Account.owes_in_principal(self) -> Int { @debts.sum(debt => debt.principal.units) }
+
 // The cents of principal that the member owes to one creditor.
 pub spec fn Account.principal_to(self, creditor: Creditor) -> Int {
   @debts.sum(debt => if debt.creditor == creditor { debt.principal.units } else { 0 })
@@ -53,7 +55,11 @@ pub fn Account.is_in_default(self) -> Bool {
   @overdue() > 0
 }
 
-pub fn Account.principal(self) -> Money { @debts.sum(debt => debt.principal) }
+pub fn Account.principal(self) -> Money {
+  claim result.units == @owes_in_principal()
+
+  @debts.sum(debt => debt.principal)
+}
 
 pub fn Account.principal_owed_to(self, creditor: Creditor) -> Balance {
   claim result.units == @principal_to(creditor)

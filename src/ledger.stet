@@ -5,7 +5,7 @@ import ./agreement { Agreement, MemberId, Share, Stage }
 import ./history { Event, Problem }
 import ./money { Amount, Balance, Money }
 import ./notices { Notices }
-import ./ownership { Ownership, Payers }
+import ./ownership { Gain, Ownership, Payers, is_fair_division }
 import ./report { Owed, Position, Repayment, Report, ServedNotice, Standing, Transfer }
 
 // The most that a history's calls and payments may add up to. Even at 100% for all the years that a
@@ -37,6 +37,10 @@ pub type Ledger {
   // Nobody loses their share before their forfeiture starts.
   claim every member, sent in @notices {
     @ownership.shares[member] > 0 or sent.has_reached(:forfeiture, @today)
+  }
+  // Notices last only as long as their default, unless it ended in forfeiture.
+  claim every member, sent in @notices {
+    sent.served.size == 0 or @accounts[member].owes() > 0 or @ownership.shares[member] == 0
   }
   claim every method { @terms == old @terms }
 
@@ -107,7 +111,11 @@ fn is_due_sooner(a: OpenCall, b: OpenCall) -> Bool { a.due < b.due }
 // A lender's own standing plays no part here: it's repaid even if it has since defaulted.
 fn Ledger.pay(edit self, payer: MemberId, amount: Amount) {
   @add_turnover(amount)
-  for payout in @accounts[payer].pay(amount) {
+  can_cure = not @has_forfeited(payer)
+  payouts = @accounts[payer].pay(amount)
+  if can_cure and not @accounts[payer].is_in_default() { @notices[payer] = Notices() }
+
+  for payout in payouts {
     if payout.creditor is :member(lender) and payout.total() > 0 {
       @repayments.push(Repayment {
         date: @date(),
@@ -118,9 +126,6 @@ fn Ledger.pay(edit self, payer: MemberId, amount: Amount) {
       })
     }
   }
-
-  is_cured = not @accounts[payer].is_in_default() and not @has_forfeited(payer)
-  if is_cured { @notices[payer] = Notices() }
 }
 
 fn Ledger.cover(edit self, lender: MemberId, defaulter: MemberId, amount: Amount) {
@@ -189,24 +194,99 @@ fn Ledger.has_run_out_of_time(self, member: MemberId) -> Bool {
 fn Ledger.forfeit_shares_due(edit self) {
   claim @today == old @today and @notices == old @notices
 
-  // These are read once, so that the order of one day's forfeitures doesn't matter.
-  paid_up_shares = List.filled_by(@accounts.size, member => {
-    if @accounts[member].is_in_default() { Share(0) } else { @ownership.shares[member] }
-  })
+  claim every member, share in @ownership.shares { old @may_come_to_own(member, share) }
 
+  // A forfeiture that's due only waits if nobody is paid up.
+  claim if old @paid_up_shares().any(share => share > 0) {
+    every member in 0..@accounts.size { @has_forfeited(member) == @has_run_out_of_time(member) }
+  }
+
+  // Who is paid up is read once, so that the order of one day's forfeitures doesn't matter.
+  claim before Ledger.forfeit(_, _, shares) { shares == old @paid_up_shares() }
+
+  paid_up_shares = @paid_up_shares()
   for member in 0..@accounts.size {
+    invariant @today == old @today and @notices == old @notices
+    invariant every other in member..@accounts.size { @accounts[other] == (old @accounts)[other] }
+    invariant every other, share in @ownership.shares { old @may_come_to_own(other, share) }
+    invariant if paid_up_shares.any(share => share > 0) {
+      every other in 0..member { @has_forfeited(other) == @has_run_out_of_time(other) }
+    }
+
     if @has_run_out_of_time(member) and not @has_forfeited(member) {
       @forfeit(member, paid_up_shares)
     }
   }
 }
 
+// Only a member that's out of time loses any of its share, and only one that paid gains any.
+spec fn Ledger.may_come_to_own(self, member: MemberId, share: Share) -> Bool {
+  owned = @ownership.shares[member]
+  share == owned
+    or if @has_run_out_of_time(member) {
+      share == 0
+    } else {
+      share > owned and @has_paid_for_a_share(member)
+    }
+}
+
+// Says that a member owes nothing, or has covered one whose share is to be forfeited.
+spec fn Ledger.has_paid_for_a_share(self, member: MemberId) -> Bool {
+  @accounts[member].owes() == 0 or any defaulter, account in @accounts {
+    account.principal_to(:member(member)) > 0
+      and @has_run_out_of_time(defaulter)
+      and not @has_forfeited(defaulter)
+  }
+}
+
+// Returns the share of each member that owes nothing, and 0 for the others.
+fn Ledger.paid_up_shares(self) -> List<Share> {
+  claim result.size == @accounts.size
+  claim every member, share in result {
+    share == if @accounts[member].owes() == 0 { @ownership.shares[member] } else { 0 }
+  }
+
+  List.filled_by(@accounts.size, member => {
+    if @accounts[member].is_in_default() { Share(0) } else { @ownership.shares[member] }
+  })
+}
+
 fn Ledger.forfeit(edit self, defaulter: MemberId, paid_up_shares: [Share]) {
   proved require defaulter < @notices.size, @has_run_out_of_time(defaulter)
+  proved require paid_up_shares.size == @notices.size
+  proved require every member, share in paid_up_shares {
+    share == 0 or not @has_run_out_of_time(member)
+  }
+
+  spec found = old @payers_for(defaulter, paid_up_shares)
+  spec before = old @ownership.shares
+  spec must_wait = found.shortfall > 0 and paid_up_shares.all(share => share == 0)
 
   claim @today == old @today and @notices == old @notices
+  claim every member, account in @accounts {
+    member == defaulter or account == (old @accounts)[member]
+  }
 
-  payers = @payers_for(@accounts[defaulter], paid_up_shares)
+  claim if must_wait { identical(self, old self) }
+
+  // The whole share goes to those who paid, and each gains in proportion to what it paid.
+  claim if not must_wait {
+    @ownership.shares[defaulter] == 0 and any gains: List<Gain> {
+      is_fair_division(gains, before[defaulter], found) and every member, gain in gains {
+        member == defaulter
+          or @ownership.shares[member].units
+            == before[member].units + gain.for_advance.units + gain.for_shortfall.units
+      }
+    }
+  }
+
+  claim every member, share in @ownership.shares {
+    member == defaulter
+      or share == before[member]
+      or (share > before[member] and found.includes(member))
+  }
+
+  payers = @payers_for(defaulter, paid_up_shares)
   gains = @ownership.forfeit(defaulter, payers) else return
   for member, gain in gains {
     if gain.total() == 0 { continue }
@@ -225,7 +305,21 @@ fn Ledger.forfeit(edit self, defaulter: MemberId, paid_up_shares: [Share]) {
 }
 
 // A lender whose own time has run out can't be given ownership, so it's still owed its money.
-fn Ledger.payers_for(self, account: Account, paid_up_shares: [Share]) -> Payers {
+fn Ledger.payers_for(self, defaulter: MemberId, paid_up_shares: [Share]) -> Payers {
+  claim result.advances.size == @accounts.size and result.paid_up_shares == paid_up_shares
+  claim every lender, advance in result.advances {
+    advance.units
+      == if @has_run_out_of_time(lender) {
+        0
+      } else {
+        @accounts[defaulter].principal_to(:member(lender))
+      }
+  }
+
+  claim result.advances.sum(advance => advance.units) + result.shortfall.units
+    == @accounts[defaulter].owes_in_principal()
+
+  account = @accounts[defaulter]
   advances = List.filled_by(@accounts.size, lender => {
     if @has_run_out_of_time(lender) {
       Balance(0)
