@@ -33,6 +33,18 @@ pub fn replay(terms: Agreement, history: [Entry], today: Date) -> Report fails R
     }
   }
 
+  // Votes go first, then the use of the cable, and ownership last.
+  claim if succeeds {
+    every position in result.members { position.has_lost_rights_in_order() }
+  }
+
+  // A member that owes nothing has all of its rights, unless it forfeited before it paid.
+  claim if succeeds {
+    every position in result.members {
+      if position.overdue == 0 and position.ownership > 0 { position.is_clear() }
+    }
+  }
+
   last_day = today.day_number()
   var timeline = List.filled_by(history.size, index => Size(index))
   timeline.sort_by_int(index => history[index].date.day_number())

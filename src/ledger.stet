@@ -336,7 +336,7 @@ fn Ledger.payers_for(self, defaulter: MemberId, paid_up_shares: [Share]) -> Paye
 pub fn Ledger.report(self) -> Report {
   claim result.members.size == @terms.members.size
   claim result.members.sum(position => position.ownership.units) == Share(1).units
-  claim every member, position in result.members { @keeps_rights(member, position) }
+  claim every member, position in result.members { @has_rights(member, position) }
 
   Report {
     date: @date(),
@@ -346,16 +346,22 @@ pub fn Ledger.report(self) -> Report {
   }
 }
 
-// Says that a member has lost nothing at a stage that it hasn't reached.
-pub spec fn Ledger.keeps_rights(self, member: Int, position: Position) -> Bool {
-  every stage: Stage {
-    if position.is_sanctioned(stage) { @notices[member].has_reached(stage, @today) }
-  }
+// Says that `position` shows the rights that a member has today.
+pub spec fn Ledger.has_rights(self, member: Int, position: Position) -> Bool {
+  sent = @notices[member]
+  position.ownership == @ownership.shares[member]
+    and position.votes == (if sent.has_reached(:votes, @today) { 0 } else { position.ownership })
+    and position.may_use_cable != sent.has_reached(:use, @today)
+    and position.overdue.units == @accounts[member].owes()
+    and if position.ownership == 0 {
+      position.standing == :forfeited and position.to_cure is none
+    } else {
+      position.to_cure == position.overdue and position.is_clear() == (position.overdue == 0)
+    }
 }
 
 fn Ledger.position(self, member: MemberId) -> Position {
-  claim result.ownership == @ownership.shares[member]
-  claim @keeps_rights(member, result)
+  claim @has_rights(member, result)
 
   account = @accounts[member]
   standing = @standing(member)

@@ -55,6 +55,24 @@ pub fn Position.is_sanctioned(self, stage: Stage) -> Bool {
   }
 }
 
+// Says that the member has its share, all of its votes and the use of the cable, with no notice
+// against it and nothing to pay.
+pub spec fn Position.is_clear(self) -> Bool {
+  @standing == :good
+    and @ownership > 0
+    and @votes == @ownership
+    and @may_use_cable
+    and @notices.size == 0
+    and @overdue == 0
+    and @to_cure == some(0)
+}
+
+// Says that the member has lost no right while it still has one that goes first.
+pub spec fn Position.has_lost_rights_in_order(self) -> Bool {
+  (if @is_sanctioned(:forfeiture) { @is_sanctioned(:use) })
+    and (if @is_sanctioned(:use) { @votes == 0 })
+}
+
 // `starts` is the first day of the sanction, unless the default is cured before then.
 pub data ServedNotice { stage: Stage, served: Date, starts: Date }
 
