@@ -15,6 +15,14 @@ pub data Payout { creditor: Creditor, principal: Balance, interest: Balance }
 
 pub fn Payout.total(self) -> Money { @principal + @interest }
 
+pub spec fn principal_paid(payouts: [Payout], creditor: Creditor) -> Int {
+  payouts.sum(payout => if payout.creditor == creditor { payout.principal.units } else { 0 })
+}
+
+pub spec fn interest_paid(payouts: [Payout], creditor: Creditor) -> Int {
+  payouts.sum(payout => if payout.creditor == creditor { payout.interest.units } else { 0 })
+}
+
 pub type Account {
   // What's overdue, oldest creditor first.
   pub readonly debts: List<Debt> = [],
@@ -33,13 +41,11 @@ pub spec fn Account.owes_in_principal(self) -> Int { @debts.sum(debt => debt.pri
 
 // The cents of principal that the member owes to one creditor.
 pub spec fn Account.principal_to(self, creditor: Creditor) -> Int {
-  @debts.sum(debt => if debt.creditor == creditor { debt.principal.units } else { 0 })
+  principal_owed(@debts, creditor)
 }
 
 // The cents of interest that the member owes to one creditor.
-pub spec fn Account.interest_to(self, creditor: Creditor) -> Int {
-  @debts.sum(debt => if debt.creditor == creditor { debt.interest.due.units } else { 0 })
-}
+pub spec fn Account.interest_to(self, creditor: Creditor) -> Int { interest_owed(@debts, creditor) }
 
 pub fn Account.new() -> Account { Account {} }
 
@@ -163,9 +169,9 @@ pub fn Account.pay(edit self, payment: Amount) -> List<Payout> {
   }
 
   // What each creditor is owed falls by its own payout.
-  claim every payout in result {
-    @principal_to(payout.creditor) == old @principal_to(payout.creditor) - payout.principal.units
-      and @interest_to(payout.creditor) == old @interest_to(payout.creditor) - payout.interest.units
+  claim every creditor: Creditor {
+    @principal_to(creditor) == old @principal_to(creditor) - principal_paid(result, creditor)
+      and @interest_to(creditor) == old @interest_to(creditor) - interest_paid(result, creditor)
   }
 
   // Any payment repays principal in proportion to what each creditor is owed.
@@ -178,14 +184,36 @@ pub fn Account.pay(edit self, payment: Amount) -> List<Payout> {
     )
   }
 
+  claim @has_repaid_in_proportion(old self)
+
   to_interest = pay_pro_rata(payment, @debts.map(debt => debt.interest.due))
   after_interest = payment - to_interest.sum()
   to_principal = pay_pro_rata(after_interest, @debts.map(debt => debt.principal))
 
   payouts = pay_down(edit @debts, to_principal, to_interest)
   @credit += after_interest - to_principal.sum()
+  prove if cents_owed(@debts) == 0 {
+    every creditor: Creditor {
+      principal_owed(@debts, creditor) == 0 and interest_owed(@debts, creditor) == 0
+    }
+  }
+
   if not @is_in_default() { @debts.clear() }
+  prove payouts.sum(paid => paid.principal.units) == old @owes_in_principal() - @owes_in_principal()
+  proof proportion_by_creditor(old self, payouts)
   payouts
+}
+
+// Says that the principal repaid since `before` went to each creditor by what it was owed.
+pub spec fn Account.has_repaid_in_proportion(self, before: Account) -> Bool {
+  every creditor: Creditor {
+    is_proportional(
+      before.principal_to(creditor) - @principal_to(creditor),
+      before.owes_in_principal() - @owes_in_principal(),
+      before.principal_to(creditor),
+      before.owes_in_principal(),
+    )
+  }
 }
 
 // Takes the given amounts off each debt.
@@ -206,12 +234,16 @@ fn pay_down(
   }
 
   claim debts.size == old debts.size
-  claim every i, debt in debts {
-    debt.creditor == (old debts)[i].creditor
-      and debt.principal.units == (old debts)[i].principal.units - to_principal[i].units
-      and debt.interest.due.units == (old debts)[i].interest.due.units - to_interest[i].units
+  claim every i, debt in debts { debt.creditor == (old debts)[i].creditor }
+  claim every creditor: Creditor {
+    principal_owed(debts, creditor)
+        == principal_owed(old debts, creditor) - principal_paid(result, creditor)
+      and interest_owed(debts, creditor)
+        == interest_owed(old debts, creditor) - interest_paid(result, creditor)
   }
 
+  claim debts.sum(debt => debt.principal.units)
+    == (old debts).sum(debt => debt.principal.units) - cents(to_principal)
   claim result.sum(payout => payout.principal.units) == cents(to_principal)
   claim result.sum(payout => payout.interest.units) == cents(to_interest)
   claim cents_owed(debts) == cents_owed(old debts) - cents(to_principal) - cents(to_interest)
@@ -234,4 +266,45 @@ spec fn cents(amounts: [Balance]) -> Int { amounts.sum(amount => amount.units) }
 
 spec fn cents_owed(debts: [Debt]) -> Int {
   debts.sum(debt => debt.principal.units + debt.interest.due.units)
+}
+
+spec fn principal_owed(debts: [Debt], creditor: Creditor) -> Int {
+  debts.sum(debt => if debt.creditor == creditor { debt.principal.units } else { 0 })
+}
+
+spec fn interest_owed(debts: [Debt], creditor: Creditor) -> Int {
+  debts.sum(debt => if debt.creditor == creditor { debt.interest.due.units } else { 0 })
+}
+
+// A creditor has only one debt, so payouts that are in proportion by debt are so by creditor too.
+proof fn proportion_by_creditor(account: Account, payouts: [Payout]) {
+  spec repaid = payouts.sum(paid => paid.principal.units)
+  spec principal = account.owes_in_principal()
+
+  require payouts.size == account.debts.size
+  require every i, payout in payouts {
+    payout.creditor == account.debts[i].creditor
+      and is_proportional(
+        payout.principal.units,
+        repaid,
+        account.debts[i].principal.units,
+        principal,
+      )
+  }
+
+  claim every creditor: Creditor {
+    is_proportional(
+      principal_paid(payouts, creditor),
+      repaid,
+      account.principal_to(creditor),
+      principal,
+    )
+  } by {
+    if account.debts.find_where(debt => debt.creditor == creditor) is some(i) {
+      prove principal_paid(payouts, creditor) == payouts[i].principal.units
+      prove account.principal_to(creditor) == account.debts[i].principal.units
+    } else {
+      prove principal_paid(payouts, creditor) == 0 and account.principal_to(creditor) == 0
+    }
+  }
 }

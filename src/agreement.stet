@@ -45,10 +45,17 @@ pub data Agreement {
 pub Agreement is Json
 
 fn has_distinct_names(members: [Member]) -> Bool {
+  claim result == every i in 0..members.size {
+    every j in 0..i { members[i].name != members[j].name }
+  }
+
   Set.of(members.map(member => member.name)).size == members.size
 }
 
 pub fn Agreement.find_member(self, name: Str) -> MemberId? {
+  claim if result is some(found) { found < @members.size }
+  claim every id, member in @members { (result == id) == (member.name == name) }
+
   @members.find_where(member => member.name == name)
 }
 

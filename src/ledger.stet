@@ -1,12 +1,15 @@
 // The consortium's books, and how each event and the passing of time change them.
 import time { Date, DayNumber }
-import ./account { Account }
+import ./account { Account, interest_paid, principal_paid }
 import ./agreement { Agreement, MemberId, Share, Stage }
 import ./history { Event, Problem }
 import ./money { Amount, Balance, Money }
 import ./notices { Notices }
 import ./ownership { Gain, Ownership, Payers, is_fair_division }
-import ./report { Owed, Position, Repayment, Report, ServedNotice, Standing, Transfer }
+import ./report {
+  Owed, Position, Repayment, Report, ServedNotice, Standing, Transfer, interest_repaid,
+  principal_repaid,
+}
 
 // The most that a history's calls and payments may add up to. Even at 100% for all the years that a
 // date can have, this and its interest fit in a Money.
@@ -87,6 +90,10 @@ pub fn Ledger.record(edit self, event: Event) {
     }
   }
 
+  claim if succeeds and event is :payment(name, amount) {
+    @terms.find_member(name) is some(payer) and @has_taken_payment(old self, payer, amount)
+  }
+
   match event {
     :call(total, due) => @call(total, due.day_number())
     :payment(member, amount) => @pay(@id_of(member), amount)
@@ -110,12 +117,26 @@ fn is_due_sooner(a: OpenCall, b: OpenCall) -> Bool { a.due < b.due }
 
 // A lender's own standing plays no part here: it's repaid even if it has since defaulted.
 fn Ledger.pay(edit self, payer: MemberId, amount: Amount) {
+  claim if succeeds { @has_taken_payment(old self, payer, amount) }
+
   @add_turnover(amount)
   can_cure = not @has_forfeited(payer)
   payouts = @accounts[payer].pay(amount)
   if can_cure and not @accounts[payer].is_in_default() { @notices[payer] = Notices() }
 
-  for payout in payouts {
+  for at, payout in payouts {
+    invariant old @repayments == @repayments[..old @repayments.size]
+    invariant every paid in @repayments[old @repayments.size..] {
+      paid.date == @date() and paid.from == @name_of(payer)
+    }
+
+    invariant every lender, member in @terms.members {
+      principal_repaid(@repayments[old @repayments.size..], @name_of(payer), member.name)
+          == principal_paid(payouts[..at], :member(lender))
+        and interest_repaid(@repayments[old @repayments.size..], @name_of(payer), member.name)
+          == interest_paid(payouts[..at], :member(lender))
+    }
+
     if payout.creditor is :member(lender) and payout.total() > 0 {
       @repayments.push(Repayment {
         date: @date(),
@@ -126,6 +147,36 @@ fn Ledger.pay(edit self, payer: MemberId, amount: Amount) {
       })
     }
   }
+}
+
+// Says that these are the books of `before`, once it has taken a payment.
+pub spec fn Ledger.has_taken_payment(
+  self,
+  before: Ledger,
+  payer: MemberId,
+  amount: Amount,
+) -> Bool {
+  if payer >= @accounts.size or before.terms != @terms { return false }
+  if not before.repayments.is_prefix_of(@repayments) { return false }
+  (was, is_now) = (before.accounts[payer], @accounts[payer])
+  from = @terms.members[payer].name
+  added = @repayments[before.repayments.size..]
+
+  // The payment goes to the payer's debts and then to its credit, and no other account changes.
+  is_now.owes() == max(was.owes() - amount.units, 0)
+    and is_now.credit.units == was.credit.units + max(amount.units - was.owes(), 0)
+    and is_now.has_repaid_in_proportion(was)
+    and @accounts == before.accounts.with_item_at(payer, is_now)
+    and @ownership == before.ownership
+    and @transfers == before.transfers
+    and (every paid in added { paid.date == @date() and paid.from == from })
+    // Each lender is reported to get just what its own debt fell by, whatever its standing.
+    and every lender, member in @terms.members {
+      principal_repaid(added, from, member.name)
+          == was.principal_to(:member(lender)) - is_now.principal_to(:member(lender))
+        and interest_repaid(added, from, member.name)
+          == was.interest_to(:member(lender)) - is_now.interest_to(:member(lender))
+    }
 }
 
 fn Ledger.cover(edit self, lender: MemberId, defaulter: MemberId, amount: Amount) {

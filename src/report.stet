@@ -82,5 +82,13 @@ pub data Owed { to: Text?, principal: Money, interest: Money }
 // Money that a defaulter paid, and that went to a member that had covered it.
 pub data Repayment { date: Date, from: Text, to: Text, principal: Money, interest: Money }
 
+pub spec fn principal_repaid(repayments: [Repayment], from: Str, to: Str) -> Int {
+  repayments.sum(paid => if paid.from == from and paid.to == to { paid.principal.units } else { 0 })
+}
+
+pub spec fn interest_repaid(repayments: [Repayment], from: Str, to: Str) -> Int {
+  repayments.sum(paid => if paid.from == from and paid.to == to { paid.interest.units } else { 0 })
+}
+
 // Part of a forfeited share, and the advance that it settled, which is 0 if there wasn't one.
 pub data Transfer { date: Date, from: Text, to: Text, share: Share, advance_settled: Money }
