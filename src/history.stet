@@ -9,6 +9,15 @@ pub type Event =
   | cover(member: Text, defaulter: Text, amount: Amount)
   | notice(member: Text, stage: Stage)
 
+// The cents that this event has one member advance for another.
+pub spec fn Event.advance(self, lender: Str, defaulter: Str) -> Int {
+  if self is :cover(from, to, amount) and from == lender and to == defaulter {
+    amount.units
+  } else {
+    0
+  }
+}
+
 pub data Entry { date: Date, event: Event }
 
 // Why an event can't have happened as it's recorded.

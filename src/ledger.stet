@@ -7,8 +7,8 @@ import ./money { Amount, Balance, Money }
 import ./notices { Notices }
 import ./ownership { Gain, Ownership, Payers, is_fair_division }
 import ./report {
-  Owed, Position, Repayment, Report, ServedNotice, Standing, Transfer, interest_repaid,
-  principal_repaid,
+  Owed, Position, Repayment, Report, ServedNotice, Standing, Transfer, advances_settled,
+  interest_repaid, principal_repaid,
 }
 
 // The most that a history's calls and payments may add up to. Even at 100% for all the years that a
@@ -75,6 +75,24 @@ fn Ledger.standing(self, member: MemberId) -> Standing {
   if @accounts[member].is_in_default() { :in_default } else { :good }
 }
 
+// The cents of a lender's advances to a member that are repaid, turned into ownership or still
+// owed.
+pub spec fn Ledger.advanced(self, lender: MemberId, defaulter: MemberId) -> Int {
+  if lender >= @accounts.size or defaulter >= @accounts.size { return 0 }
+  (from, to) = (@terms.members[defaulter].name, @terms.members[lender].name)
+  principal_repaid(@repayments, from, to)
+    + advances_settled(@transfers, from, to)
+    + @accounts[defaulter].principal_to(:member(lender))
+}
+
+pub spec fn Ledger.has_same_advances(self, before: Ledger) -> Bool {
+  every lender: MemberId {
+    every defaulter: MemberId {
+      @advanced(lender, defaulter) == before.advanced(lender, defaulter)
+    }
+  }
+}
+
 // ## Events
 
 // Records an event that happened today.
@@ -92,6 +110,15 @@ pub fn Ledger.record(edit self, event: Event) {
 
   claim if succeeds and event is :payment(name, amount) {
     @terms.find_member(name) is some(payer) and @has_taken_payment(old self, payer, amount)
+  }
+
+  // Cover is booked under its own lender and defaulter, and no event makes an advance disappear.
+  claim if succeeds {
+    every l, lender in @terms.members {
+      every d, defaulter in @terms.members {
+        @advanced(l, d) == old @advanced(l, d) + event.advance(lender.name, defaulter.name)
+      }
+    }
   }
 
   match event {
@@ -118,6 +145,9 @@ fn is_due_sooner(a: OpenCall, b: OpenCall) -> Bool { a.due < b.due }
 // A lender's own standing plays no part here: it's repaid even if it has since defaulted.
 fn Ledger.pay(edit self, payer: MemberId, amount: Amount) {
   claim if succeeds { @has_taken_payment(old self, payer, amount) }
+  claim if succeeds { @has_same_advances(old self) } by {
+    prove @repayments == old @repayments + @repayments[old @repayments.size..]
+  }
 
   @add_turnover(amount)
   can_cure = not @has_forfeited(payer)
@@ -199,7 +229,7 @@ fn Ledger.serve_notice(edit self, member: MemberId, stage: Stage) {
 pub fn Ledger.advance_to(edit self, day: DayNumber) {
   require day >= @today
 
-  claim @today == day and @notices == old @notices
+  claim @today == day and @notices == old @notices and @has_same_advances(old self)
 
   // Tomorrow is never skipped, since today's events may let a waiting forfeiture go ahead.
   if @today < day { @begin_day(@today + 1) }
@@ -221,7 +251,7 @@ fn Ledger.next_change(self, limit: DayNumber) -> DayNumber {
 fn Ledger.begin_day(edit self, day: DayNumber) {
   require day > @today
 
-  claim @today == day and @notices == old @notices
+  claim @today == day and @notices == old @notices and @has_same_advances(old self)
 
   @collect_calls_due_before(day)
   for edit account in @accounts { account.accrue(@terms.interest_percent, day - @today) }
@@ -230,6 +260,8 @@ fn Ledger.begin_day(edit self, day: DayNumber) {
 }
 
 fn Ledger.collect_calls_due_before(edit self, day: DayNumber) {
+  claim @has_same_advances(old self)
+
   while @open_calls.peek() is some(next) and next.due < day {
     for member, part in next.parts { @accounts[member].charge(part) }
     _ = @open_calls.pop(is_due_sooner)
@@ -243,7 +275,7 @@ fn Ledger.has_run_out_of_time(self, member: MemberId) -> Bool {
 }
 
 fn Ledger.forfeit_shares_due(edit self) {
-  claim @today == old @today and @notices == old @notices
+  claim @today == old @today and @notices == old @notices and @has_same_advances(old self)
 
   claim every member, share in @ownership.shares { old @may_come_to_own(member, share) }
 
@@ -257,7 +289,7 @@ fn Ledger.forfeit_shares_due(edit self) {
 
   paid_up_shares = @paid_up_shares()
   for member in 0..@accounts.size {
-    invariant @today == old @today and @notices == old @notices
+    invariant @today == old @today and @notices == old @notices and @has_same_advances(old self)
     invariant every other in member..@accounts.size { @accounts[other] == (old @accounts)[other] }
     invariant every other, share in @ownership.shares { old @may_come_to_own(other, share) }
     invariant if paid_up_shares.any(share => share > 0) {
@@ -313,7 +345,7 @@ fn Ledger.forfeit(edit self, defaulter: MemberId, paid_up_shares: [Share]) {
   spec before = old @ownership.shares
   spec must_wait = found.shortfall > 0 and paid_up_shares.all(share => share == 0)
 
-  claim @today == old @today and @notices == old @notices
+  claim @today == old @today and @notices == old @notices and @has_same_advances(old self)
   claim every member, account in @accounts {
     member == defaulter or account == (old @accounts)[member]
   }
@@ -340,6 +372,12 @@ fn Ledger.forfeit(edit self, defaulter: MemberId, paid_up_shares: [Share]) {
   payers = @payers_for(defaulter, paid_up_shares)
   gains = @ownership.forfeit(defaulter, payers) else return
   for member, gain in gains {
+    invariant @has_same_advances(old self)
+    invariant every later in member..@accounts.size {
+      @accounts[defaulter].principal_to(:member(later))
+        == (old @accounts)[defaulter].principal_to(:member(later))
+    }
+
     if gain.total() == 0 { continue }
 
     // An advance that was too small to earn any ownership is still owed.
@@ -388,6 +426,11 @@ pub fn Ledger.report(self) -> Report {
   claim result.members.size == @terms.members.size
   claim result.members.sum(position => position.ownership.units) == Share(1).units
   claim every member, position in result.members { @has_rights(member, position) }
+  claim every defaulter, position in result.members {
+    position.name == @terms.members[defaulter].name and every lender, member in @terms.members {
+      result.accounts_for(position, member.name) == @advanced(lender, defaulter)
+    }
+  }
 
   Report {
     date: @date(),
@@ -412,7 +455,14 @@ pub spec fn Ledger.has_rights(self, member: Int, position: Position) -> Bool {
 }
 
 fn Ledger.position(self, member: MemberId) -> Position {
-  claim @has_rights(member, result)
+  claim result.name == @terms.members[member].name and @has_rights(member, result)
+  claim every lender, other in @terms.members {
+    result.debts.sum(debt => if debt.to is some(to) and to == other.name {
+      debt.principal.units
+    } else {
+      0
+    }) == @accounts[member].principal_to(:member(lender))
+  }
 
   account = @accounts[member]
   standing = @standing(member)

@@ -92,3 +92,23 @@ pub spec fn interest_repaid(repayments: [Repayment], from: Str, to: Str) -> Int 
 
 // Part of a forfeited share, and the advance that it settled, which is 0 if there wasn't one.
 pub data Transfer { date: Date, from: Text, to: Text, share: Share, advance_settled: Money }
+
+pub spec fn advances_settled(transfers: [Transfer], from: Str, to: Str) -> Int {
+  transfers.sum(moved => if moved.from == from and moved.to == to {
+    moved.advance_settled.units
+  } else {
+    0
+  })
+}
+
+// The cents of a lender's advances to a member that are repaid, turned into ownership or still
+// owed.
+pub spec fn Report.accounts_for(self, position: Position, lender: Str) -> Int {
+  principal_repaid(@repayments, position.name, lender)
+    + advances_settled(@transfers, position.name, lender)
+    + position.debts.sum(debt => if debt.to is some(to) and to == lender {
+      debt.principal.units
+    } else {
+      0
+    })
+}
