@@ -45,23 +45,82 @@ pub fn replay(terms: Agreement, history: [Entry], today: Date) -> Report fails R
     }
   }
 
-  last_day = today.day_number()
-  var timeline = List.filled_by(history.size, index => Size(index))
-  timeline.sort_by_int(index => history[index].date.day_number())
+  // Every cent that a member has advanced for another is repaid, turned into ownership or still
+  // owed.
+  claim if succeeds {
+    every position in result.members {
+      every lender in terms.members {
+        result.accounts_for(position, lender.name)
+          == history
+            .filter(entry => entry.is_dated_by(today))
+            .sum(entry => entry.event.advance(lender.name, position.name))
+      }
+    }
+  }
+
+  order = timeline(history, today)
+  spec taken = order.map(index => history[index])
 
   var ledger = Ledger(terms, first_day)
-  for index in timeline {
+  for done, index in order {
     invariant ledger.terms == terms and has_only_recorded_notices(ledger, history)
+    invariant every l, lender in terms.members {
+      every d, defaulter in terms.members {
+        ledger.advanced(l, d)
+          == taken[..done].sum(entry => entry.event.advance(lender.name, defaulter.name))
+      }
+    }
 
     entry = history[index]
-    day = entry.date.day_number()
-    if day > last_day { break }
-    ledger.advance_to(day)
+    ledger.advance_to(entry.date.day_number())
     ledger.record(entry.event) catch problem { fail Refused { index, problem } }
   }
 
-  ledger.advance_to(last_day)
+  ledger.advance_to(today.day_number())
+  prove every lender in terms.members {
+    every defaulter in terms.members {
+      taken.sum(entry => entry.event.advance(lender.name, defaulter.name))
+        == history
+          .filter(entry => entry.is_dated_by(today))
+          .sum(entry => entry.event.advance(lender.name, defaulter.name))
+    }
+  }
+
   ledger.report()
+}
+
+// Returns the positions of the entries up to `today`, in the order in which they're taken.
+fn timeline(history: [Entry], today: Date) -> List<Size> {
+  claim every index in result { index < history.size and history[index].is_dated_by(today) }
+  claim every index, entry in history {
+    if entry.is_dated_by(today) { result.has(index) }
+  }
+
+  claim result.strictly_sorted((a, b) => is_taken_before(history, a, b))
+  claim is_permutation(
+    result.map(index => history[index]),
+    history.filter(entry => entry.is_dated_by(today)),
+  )
+
+  var order = List<Size>()
+  for index, entry in history {
+    invariant every listed in order { listed < index }
+    invariant order.strictly_sorted((a, b) => a < b)
+    invariant order.map(listed => history[listed])
+      == history[..index].filter(earlier => earlier.is_dated_by(today))
+
+    if entry.is_dated_by(today) { order.push(index) }
+  }
+
+  order.sort_by_int(index => history[index].date.day_number())
+  order
+}
+
+// Entries are taken by date, and those of one day as they're listed.
+spec fn is_taken_before(history: [Entry], a: Size, b: Size) -> Bool {
+  if a >= history.size or b >= history.size { return false }
+  (first, second) = (history[a].date.day_number(), history[b].date.day_number())
+  first < second or (first == second and a < b)
 }
 
 spec fn has_only_recorded_notices(ledger: Ledger, history: [Entry]) -> Bool {
