@@ -1,8 +1,11 @@
 // The library's entry point: replays a history under an agreement.
+part proofs/consortium
+
 import time { Date }
 import ./agreement { Agreement, Share, Stage }
 import ./history { Entry, Refused }
 import ./ledger { Ledger }
+import ./notices { Notice }
 import ./report { Report }
 
 // The earliest date that there is.
@@ -14,19 +17,23 @@ const first_day = Date { year: 0, month: 1, day: 1 }.day_number()
 // left out. Fails at the first entry that can't have happened.
 pub fn replay(terms: Agreement, history: [Entry], today: Date) -> Report fails Refused
     uses nothing {
+  spec taken = timeline(history, today).map(index => history[index])
+
   // Ownership shares always add up to exactly one.
   claim if succeeds {
     result.members.sum(position => position.ownership.units) == Share(1).units
   }
 
-  // No sanction starts before its notice period ends.
+  // No sanction starts before its notice period ends, and the notice of a cured default never
+  // counts.
   claim if succeeds {
     every member, position in result.members {
       every stage: Stage {
         if position.is_sanctioned(stage) {
-          any entry in history {
+          any at, entry in taken {
             entry.event == :notice(terms.members[member].name, stage)
               and today.day_number() > entry.date.day_number() + terms.notice_days.before(stage)
+              and is_uncured_since(terms, taken, at, member)
           }
         }
       }
@@ -50,43 +57,55 @@ pub fn replay(terms: Agreement, history: [Entry], today: Date) -> Report fails R
   claim if succeeds {
     every position in result.members {
       every lender in terms.members {
-        result.accounts_for(position, lender.name)
-          == history
-            .filter(entry => entry.is_dated_by(today))
-            .sum(entry => entry.event.advance(lender.name, position.name))
+        result.accounts_for(position, lender.name) == advanced_in(
+          history.filter(entry => entry.is_dated_by(today)),
+          lender.name,
+          position.name,
+        )
       }
     }
   }
 
-  order = timeline(history, today)
-  spec taken = order.map(index => history[index])
-
-  var ledger = Ledger(terms, first_day)
-  for done, index in order {
-    invariant ledger.terms == terms and has_only_recorded_notices(ledger, history)
-    invariant every l, lender in terms.members {
-      every d, defaulter in terms.members {
-        ledger.advanced(l, d)
-          == taken[..done].sum(entry => entry.event.advance(lender.name, defaulter.name))
-      }
+  var ledger = enter_all(terms, history, timeline(history, today))
+  proof notices_are_current(terms, taken, ledger)
+  proof advances_are_kept(terms, taken, ledger)
+  prove every lender in terms.members {
+    every defaulter in terms.members {
+      advanced_in(taken, lender.name, defaulter.name) == advanced_in(
+        history.filter(entry => entry.is_dated_by(today)),
+        lender.name,
+        defaulter.name,
+      )
     }
-
-    entry = history[index]
-    ledger.advance_to(entry.date.day_number())
-    ledger.record(entry.event) catch problem { fail Refused { index, problem } }
   }
 
   ledger.advance_to(today.day_number())
-  prove every lender in terms.members {
-    every defaulter in terms.members {
-      taken.sum(entry => entry.event.advance(lender.name, defaulter.name))
-        == history
-          .filter(entry => entry.is_dated_by(today))
-          .sum(entry => entry.event.advance(lender.name, defaulter.name))
-    }
+  ledger.report()
+}
+
+// Returns the books once the entries at these positions have been taken.
+fn enter_all(terms: Agreement, history: [Entry], order: [Size]) -> Ledger fails Refused {
+  proved require every index in order { index < history.size }
+
+  spec taken = order.map(index => history[index])
+
+  claim if succeeds {
+    result.terms == terms and identical(books_after(terms, taken), some(result))
   }
 
-  ledger.report()
+  var ledger = Ledger(terms, first_day)
+  for done, index in order {
+    invariant ledger.terms == terms and identical(books_after(terms, taken[..done]), some(ledger))
+
+    enter(edit ledger, history[index]) catch problem { fail Refused { index, problem } }
+  }
+
+  ledger
+}
+
+fn enter(edit ledger: Ledger, entry: Entry) {
+  ledger.advance_to(entry.date.day_number())
+  ledger.record(entry.event)
 }
 
 // Returns the positions of the entries up to `today`, in the order in which they're taken.
@@ -123,13 +142,40 @@ spec fn is_taken_before(history: [Entry], a: Size, b: Size) -> Bool {
   first < second or (first == second and a < b)
 }
 
-spec fn has_only_recorded_notices(ledger: Ledger, history: [Entry]) -> Bool {
-  every member, sent in ledger.notices {
-    every notice in sent.served {
-      any entry in history {
-        entry.event == :notice(ledger.terms.members[member].name, notice.stage)
-          and entry.date.day_number() == notice.served_on
+// ## Terms for the claims
+
+spec fn advanced_in(entries: [Entry], lender: Str, defaulter: Str) -> Int {
+  entries.sum(entry => entry.event.advance(lender, defaulter))
+}
+
+// Says that the member wasn't cured by the entry at `at`, or by any entry after it.
+spec fn is_uncured_since(terms: Agreement, entries: [Entry], at: Int, member: Int) -> Bool {
+  at >= 0 and every done in at + 1..=entries.size {
+    books_after(terms, entries[..done]) is some(books) and books.is_uncured(member)
+  }
+}
+
+// The books once these entries have been taken, or none if one of them is refused.
+spec fn books_after(terms: Agreement, entries: [Entry]) -> Ledger? {
+  last = entries.last() else return opening_books(terms)
+  with_entry(try books_after(terms, entries[..entries.size - 1]), last)
+}
+
+// Only claims call these two, since a claim can't itself edit the books or handle a failure.
+
+fn opening_books(terms: Agreement) -> Ledger? { Ledger(terms, first_day) }
+
+fn with_entry(books: Ledger, entry: Entry) -> Ledger? {
+  claim if result is some(next) {
+    next.terms == books.terms and every l, lender in books.terms.members {
+      every d, defaulter in books.terms.members {
+        next.advanced(l, d)
+          == books.advanced(l, d) + entry.event.advance(lender.name, defaulter.name)
       }
     }
   }
+
+  var next = copy books
+  enter(edit next, entry) catch _ { return none }
+  next
 }

@@ -93,6 +93,11 @@ pub spec fn Ledger.has_same_advances(self, before: Ledger) -> Bool {
   }
 }
 
+// Says that a member's default hasn't been cured: it owes something, or has forfeited.
+pub spec fn Ledger.is_uncured(self, member: Int) -> Bool {
+  0 <= member < @accounts.size and (@accounts[member].owes() > 0 or @ownership.shares[member] == 0)
+}
+
 // ## Events
 
 // Records an event that happened today.
