@@ -2,11 +2,12 @@
 part proofs/consortium
 
 import time { Date }
-import ./agreement { Agreement, Share, Stage }
+import ./agreement { Agreement, MemberId, Share, Stage }
 import ./history { Entry, Refused }
 import ./ledger { Ledger }
+import ./money { Amount }
 import ./notices { Notice }
-import ./report { Report }
+import ./report { Position, Report }
 
 // The earliest date that there is.
 const first_day = Date { year: 0, month: 1, day: 1 }.day_number()
@@ -66,6 +67,14 @@ pub fn replay(terms: Agreement, history: [Entry], today: Date) -> Report fails R
     }
   }
 
+  // The report shows the books as they stand once today's entries have been taken.
+  claim if succeeds {
+    books_after(terms, taken) is some(books)
+      and moved_to(books, today) is some(latest)
+      and result.members.size == terms.members.size
+      and every member, position in result.members { latest.has_rights(member, position) }
+  }
+
   var ledger = enter_all(terms, history, timeline(history, today))
   proof notices_are_current(terms, taken, ledger)
   proof advances_are_kept(terms, taken, ledger)
@@ -81,6 +90,62 @@ pub fn replay(terms: Agreement, history: [Entry], today: Date) -> Report fails R
 
   ledger.advance_to(today.day_number())
   ledger.report()
+}
+
+// Paying what's reported today cures a default, and gives back the votes and the use of the cable.
+// A smaller payment leaves the rest to pay, and gives back nothing.
+pub proof fn paying_what_is_reported_cures(
+  terms: Agreement,
+  history: [Entry],
+  with_payment: [Entry],
+  today: Date,
+  member: MemberId,
+  amount: Amount,
+) {
+  require member < terms.members.size
+  require with_payment
+    == history + [Entry { date: today, event: :payment(terms.members[member].name, amount) }]
+
+  claim if replay(terms, history, today) returns before
+      and replay(terms, with_payment, today) returns after {
+    is_effect_of_payment(before.members[member], amount, after.members[member])
+  }
+
+  payment = Entry { date: today, event: :payment(terms.members[member].name, amount) }
+  if replay(terms, history, today) returns before
+      and replay(terms, with_payment, today) returns after {
+    order = timeline(history, today)
+    longer = timeline(with_payment, today)
+    todays_entry_comes_last(history, payment, order, longer)
+    taken = order.map(index => history[index])
+    prove identical(longer.map(index => with_payment[index]), taken + [payment])
+    prove identical((taken + [payment])[..taken.size], taken)
+    terms_are_kept(terms, taken)
+    if books_after(terms, taken) is some(books) {
+      prove identical(books_after(terms, taken + [payment]), with_entry(books, payment))
+      payment_takes_effect(
+        books,
+        today,
+        member,
+        amount,
+        before.members[member],
+        after.members[member],
+      )
+    }
+  }
+}
+
+spec fn is_effect_of_payment(was: Position, amount: Amount, is_now: Position) -> Bool {
+  to_cure = was.to_cure else return is_now.standing == :forfeited
+  is_now.ownership == was.ownership
+    and if amount >= to_cure {
+      is_now.is_clear()
+    } else {
+      is_now.standing != :good
+        and is_now.overdue.units == to_cure.units - amount.units
+        and is_now.votes == was.votes
+        and is_now.may_use_cable == was.may_use_cable
+    }
 }
 
 // Returns the books once the entries at these positions have been taken.
@@ -110,12 +175,7 @@ fn enter(edit ledger: Ledger, entry: Entry) {
 
 // Returns the positions of the entries up to `today`, in the order in which they're taken.
 fn timeline(history: [Entry], today: Date) -> List<Size> {
-  claim every index in result { index < history.size and history[index].is_dated_by(today) }
-  claim every index, entry in history {
-    if entry.is_dated_by(today) { result.has(index) }
-  }
-
-  claim result.strictly_sorted((a, b) => is_taken_before(history, a, b))
+  claim is_timeline(result, history, today)
   claim is_permutation(
     result.map(index => history[index]),
     history.filter(entry => entry.is_dated_by(today)),
@@ -133,6 +193,17 @@ fn timeline(history: [Entry], today: Date) -> List<Size> {
 
   order.sort_by_int(index => history[index].date.day_number())
   order
+}
+
+// Says that `order` has the position of each entry up to `today`, once and in its turn.
+spec fn is_timeline(order: [Size], history: [Entry], today: Date) -> Bool {
+  (every index in order { index < history.size and history[index].is_dated_by(today) })
+    and (every index, entry in history {
+      if entry.is_dated_by(today) {
+        any listed in order { listed == index }
+      }
+    })
+    and order.strictly_sorted((a, b) => is_taken_before(history, a, b))
 }
 
 // Entries are taken by date, and those of one day as they're listed.
@@ -161,7 +232,7 @@ spec fn books_after(terms: Agreement, entries: [Entry]) -> Ledger? {
   with_entry(try books_after(terms, entries[..entries.size - 1]), last)
 }
 
-// Only claims call these two, since a claim can't itself edit the books or handle a failure.
+// Only claims call these, since a claim can't itself edit the books or handle a failure.
 
 fn opening_books(terms: Agreement) -> Ledger? { Ledger(terms, first_day) }
 
@@ -178,4 +249,10 @@ fn with_entry(books: Ledger, entry: Entry) -> Ledger? {
   var next = copy books
   enter(edit next, entry) catch _ { return none }
   next
+}
+
+fn moved_to(books: Ledger, today: Date) -> Ledger? {
+  var later = copy books
+  later.advance_to(today.day_number())
+  later
 }

@@ -113,8 +113,18 @@ pub fn Ledger.record(edit self, event: Event) {
     }
   }
 
-  claim if succeeds and event is :payment(name, amount) {
-    @terms.find_member(name) is some(payer) and @has_taken_payment(old self, payer, amount)
+  // Only a cure takes a notice away.
+  claim every member, sent in old @notices {
+    sent.served.is_prefix_of(@notices[member].served) or not @is_uncured(member)
+  }
+
+  // A member's payment is always taken, unless it would pass the limit on a history's money.
+  claim if event is :payment(name, amount) and @terms.find_member(name) is some(payer) {
+    if old @turnover.units + amount.units > max_turnover.units {
+      fails
+    } else {
+      succeeds and @has_taken_payment(old self, payer, amount)
+    }
   }
 
   // Cover is booked under its own lender and defaulter, and no event makes an advance disappear.
@@ -203,6 +213,8 @@ pub spec fn Ledger.has_taken_payment(
     and is_now.has_repaid_in_proportion(was)
     and @accounts == before.accounts.with_item_at(payer, is_now)
     and @ownership == before.ownership
+    and @today == before.today
+    and (is_now.owes() == 0 or @notices == before.notices)
     and @transfers == before.transfers
     and (every paid in added { paid.date == @date() and paid.from == from })
     // Each lender is reported to get just what its own debt fell by, whatever its standing.
@@ -235,6 +247,7 @@ pub fn Ledger.advance_to(edit self, day: DayNumber) {
   require day >= @today
 
   claim @today == day and @notices == old @notices and @has_same_advances(old self)
+  claim if day == old @today { identical(self, old self) }
 
   // Tomorrow is never skipped, since today's events may let a waiting forfeiture go ahead.
   if @today < day { @begin_day(@today + 1) }
@@ -455,7 +468,8 @@ pub spec fn Ledger.has_rights(self, member: Int, position: Position) -> Bool {
     and if position.ownership == 0 {
       position.standing == :forfeited and position.to_cure is none
     } else {
-      position.to_cure == position.overdue and position.is_clear() == (position.overdue == 0)
+      position.to_cure == position.overdue
+        and if position.overdue == 0 { position.is_clear() } else { position.standing != :good }
     }
 }
 

@@ -83,3 +83,44 @@ proof fn advances_are_kept(terms: Agreement, entries: [Entry], books: Ledger) {
     prove entries == entries[..entries.size - 1] + [entries[entries.size - 1]]
   }
 }
+
+proof fn todays_entry_comes_last(history: [Entry], added: Entry, order: [Size], longer: [Size]) {
+  require history.size < 1 << 56
+  require is_timeline(order, history, added.date),
+    is_timeline(longer, history + [added], added.date)
+
+  claim longer == order + [Size(history.size)]
+
+  same_members_sorted(
+    longer,
+    order + [Size(history.size)],
+    (a, b) => is_taken_before(history + [added], a, b),
+  )
+}
+
+proof fn payment_takes_effect(
+  books: Ledger,
+  today: Date,
+  member: MemberId,
+  amount: Amount,
+  was: Position,
+  is_now: Position,
+) {
+  require member < books.terms.members.size
+  require moved_to(books, today) is some(latest) and latest.has_rights(member, was)
+  require with_entry(books, Entry {
+    date: today,
+    event: :payment(books.terms.members[member].name, amount),
+  }) is some(paid)
+    and moved_to(paid, today) is some(latest)
+    and latest.has_rights(member, is_now)
+
+  claim is_effect_of_payment(was, amount, is_now)
+
+  payment = Entry { date: today, event: :payment(books.terms.members[member].name, amount) }
+  if moved_to(books, today) is some(unpaid) and with_entry(books, payment) is some(paid) {
+    prove books.terms.find_member(books.terms.members[member].name) == member
+    prove paid.has_taken_payment(unpaid, member, amount)
+    prove identical(moved_to(paid, today), some(paid))
+  }
+}
