@@ -288,3 +288,14 @@ test "the most money fits, at the highest rate, for the whole calendar" {
     ..,
   }
 }
+
+test "the limit on money never stands in the way of a cure" {
+  first = Date { year: 0, month: 1, day: 1 }
+  today = each(Date { year: 0, month: 1, day: 2 }, Date { year: 9999, month: 12, day: 31 })
+  alone = Agreement { ..terms, members: [Member { name: "Ana", share: 1 }], interest_percent: 100 }
+  missed = Entry { date: first, event: :call(each(5_000_000_000_000, 9_000_000_000_000), first) }
+  to_cure = replay(alone, [missed], today).members[0].to_cure else panic("Ana has her share")
+  cure = Entry { date: today, event: :payment("Ana", to_cure) }
+  cured = replay(alone, [missed, cure], today).members[0]
+  expect cured.standing == :good and cured.credit == 0
+}

@@ -1,4 +1,6 @@
 // The consortium's books, and how each event and the passing of time change them.
+part proofs/ledger
+
 import time { Date, DayNumber }
 import ./account { Account, interest_paid, principal_paid }
 import ./agreement { Agreement, MemberId, Share, Stage }
@@ -118,13 +120,12 @@ pub fn Ledger.record(edit self, event: Event) {
     sent.served.is_prefix_of(@notices[member].served) or not @is_uncured(member)
   }
 
-  // A member's payment is always taken, unless it would pass the limit on a history's money.
+  // A payment of what's overdue is always taken, and so is any other that's within the limit.
   claim if event is :payment(name, amount) and @terms.find_member(name) is some(payer) {
-    if old @turnover.units + amount.units > max_turnover.units {
-      fails
-    } else {
-      succeeds and @has_taken_payment(old self, payer, amount)
-    }
+    succeeds
+        == (amount.units == (old @accounts)[payer].owes()
+          or old @turnover.units + amount.units <= max_turnover.units)
+      and (fails or @has_taken_payment(old self, payer, amount))
   }
 
   // Cover is booked under its own lender and defaulter, and no event makes an advance disappear.
@@ -161,10 +162,12 @@ fn is_due_sooner(a: OpenCall, b: OpenCall) -> Bool { a.due < b.due }
 fn Ledger.pay(edit self, payer: MemberId, amount: Amount) {
   claim if succeeds { @has_taken_payment(old self, payer, amount) }
   claim if succeeds { @has_same_advances(old self) } by {
-    prove @repayments == old @repayments + @repayments[old @repayments.size..]
+    payment_keeps_advances(old self, self, payer, amount)
   }
 
-  @add_turnover(amount)
+  // A cure isn't counted, or the limit could refuse the very amount that the report asks for.
+  if amount != @accounts[payer].overdue() { @add_turnover(amount) }
+
   can_cure = not @has_forfeited(payer)
   payouts = @accounts[payer].pay(amount)
   if can_cure and not @accounts[payer].is_in_default() { @notices[payer] = Notices() }

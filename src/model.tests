@@ -154,8 +154,9 @@ fn Model.call(edit self, cents: Int, due: Int) -> Problem? {
 
 fn Model.pay(edit self, payer: Int, cents: Int) -> Problem? {
   if payer == stranger { return :unknown_member("Ed") }
-  if @cents_recorded + cents > most_cents { return :too_much_money(Money.units(most_cents)) }
-  @cents_recorded += cents
+  counted = if cents == @parties[payer].owes() { 0 } else { cents }
+  if @cents_recorded + counted > most_cents { return :too_much_money(Money.units(most_cents)) }
+  @cents_recorded += counted
   edit party = @parties[payer]
   interests = party.loans.map(loan => loan.interest_parts / per_cent)
   principals = party.loans.map(loan => loan.principal)

@@ -1,0 +1,20 @@
+// Lemmas about one step of the books.
+part of ledger
+
+// What a payment takes off an advance, it adds to the repayments.
+proof fn payment_keeps_advances(before: Ledger, after: Ledger, payer: MemberId, amount: Amount) {
+  require after.has_taken_payment(before, payer, amount)
+
+  claim after.has_same_advances(before)
+
+  added = after.repayments[before.repayments.size..]
+  prove after.repayments == before.repayments + added
+  prove every d, defaulter in after.terms.members {
+    every lender in after.terms.members {
+      principal_repaid(after.repayments, defaulter.name, lender.name)
+          == principal_repaid(before.repayments, defaulter.name, lender.name)
+            + principal_repaid(added, defaulter.name, lender.name)
+        and (d == payer or principal_repaid(added, defaulter.name, lender.name) == 0)
+    }
+  }
+}
