@@ -67,6 +67,13 @@ pub fn replay(terms: Agreement, history: [Entry], today: Date) -> Report fails R
     }
   }
 
+  // A member that hasn't forfeited owns at least what it began with.
+  claim if succeeds {
+    every member, position in result.members {
+      position.standing == :forfeited or position.ownership >= terms.members[member].share
+    }
+  }
+
   // The report shows the books as they stand once today's entries have been taken.
   claim if succeeds {
     books_after(terms, taken) is some(books)

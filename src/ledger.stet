@@ -10,7 +10,7 @@ import ./notices { Notices }
 import ./ownership { Gain, Ownership, Payers, is_fair_division }
 import ./report {
   Owed, Position, Repayment, Report, ServedNotice, Standing, Transfer, advances_settled,
-  interest_repaid, principal_repaid,
+  interest_repaid, principal_repaid, share_moved,
 }
 
 // The most that a history's calls and payments may add up to. Even at 100% for all the years that a
@@ -47,7 +47,15 @@ pub type Ledger {
   claim every member, sent in @notices {
     sent.served.size == 0 or @accounts[member].owes() > 0 or @ownership.shares[member] == 0
   }
-  claim every method { @terms == old @terms }
+  // A share never shrinks unless all of it is forfeited, and then it's gone for good.
+  claim every member, share in @ownership.shares {
+    share == 0 or share >= @terms.members[member].share
+  }
+  claim every method {
+    @terms == old @terms and every member, was in old @ownership.shares {
+      @ownership.shares[member] == 0 or @ownership.shares[member] >= was > 0
+    }
+  }
 
 pub fn Ledger.new(terms: Agreement, today: DayNumber) -> Ledger {
   Ledger {
@@ -104,7 +112,8 @@ pub spec fn Ledger.is_uncured(self, member: Int) -> Bool {
 
 // Records an event that happened today.
 pub fn Ledger.record(edit self, event: Event) {
-  claim @today == old @today
+  claim @today == old @today and @ownership == old @ownership and @transfers == old @transfers
+  claim event is :payment(_, _) or @repayments == old @repayments
 
   // A notice only comes from an event that says it was served today.
   claim every member, sent in @notices {
@@ -250,6 +259,7 @@ pub fn Ledger.advance_to(edit self, day: DayNumber) {
   require day >= @today
 
   claim @today == day and @notices == old @notices and @has_same_advances(old self)
+  claim @repayments == old @repayments
   claim if day == old @today { identical(self, old self) }
 
   // Tomorrow is never skipped, since today's events may let a waiting forfeiture go ahead.
@@ -390,10 +400,26 @@ fn Ledger.forfeit(edit self, defaulter: MemberId, paid_up_shares: [Share]) {
       or (share > before[member] and found.includes(member))
   }
 
+  // The transfers that are reported are what each member gained.
+  claim (old @transfers).is_prefix_of(@transfers)
+  claim every member, receiver in @terms.members {
+    share_moved(@transfers[old @transfers.size..], @terms.members[defaulter].name, receiver.name)
+      == max(@ownership.shares[member].units - before[member].units, 0)
+  }
+
   payers = @payers_for(defaulter, paid_up_shares)
   gains = @ownership.forfeit(defaulter, payers) else return
   for member, gain in gains {
-    invariant @has_same_advances(old self)
+    invariant @has_same_advances(old self) and (old @transfers).is_prefix_of(@transfers)
+    invariant every other, receiver in @terms.members {
+      share_moved(@transfers[old @transfers.size..], @terms.members[defaulter].name, receiver.name)
+        == if other < member {
+          gains[other].for_advance.units + gains[other].for_shortfall.units
+        } else {
+          0
+        }
+    }
+
     invariant every later in member..@accounts.size {
       @accounts[defaulter].principal_to(:member(later))
         == (old @accounts)[defaulter].principal_to(:member(later))
@@ -444,6 +470,7 @@ fn Ledger.payers_for(self, defaulter: MemberId, paid_up_shares: [Share]) -> Paye
 // ## Reporting
 
 pub fn Ledger.report(self) -> Report {
+  claim result.repayments == @repayments and result.transfers == @transfers
   claim result.members.size == @terms.members.size
   claim result.members.sum(position => position.ownership.units) == Share(1).units
   claim every member, position in result.members { @has_rights(member, position) }

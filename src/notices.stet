@@ -22,6 +22,12 @@ pub fn Notices.serve(edit self, stage: Stage, today: DayNumber, notice_days: Not
       and added.starts_on > today + notice_days.before(stage)
   }
 
+  // The sanction starts as soon as both its own period and the stage before it allow.
+  claim if succeeds and @served.last() is some(added) {
+    added.starts_on == today + notice_days.before(stage) + 1
+      or ((old @served).last() is some(earlier) and added.starts_on == earlier.starts_on)
+  }
+
   if Int(stage) < @served.size { fail Problem.notice_repeated }
   if Int(stage) > @served.size { fail Problem.stage_skipped(Stage.all[@served.size]) }
 

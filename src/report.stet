@@ -93,6 +93,10 @@ pub spec fn interest_repaid(repayments: [Repayment], from: Str, to: Str) -> Int 
 // Part of a forfeited share, and the advance that it settled, which is 0 if there wasn't one.
 pub data Transfer { date: Date, from: Text, to: Text, share: Share, advance_settled: Money }
 
+pub spec fn share_moved(transfers: [Transfer], from: Str, to: Str) -> Int {
+  transfers.sum(moved => if moved.from == from and moved.to == to { moved.share.units } else { 0 })
+}
+
 pub spec fn advances_settled(transfers: [Transfer], from: Str, to: Str) -> Int {
   transfers.sum(moved => if moved.from == from and moved.to == to {
     moved.advance_settled.units
