@@ -2,7 +2,7 @@
 // in whole cents and billionths, and calls none of the library's logic.
 import random
 import time { Date }
-import ./agreement { Agreement, NoticeDays, Share, Stage }
+import ./agreement { Agreement, Member, NoticeDays, Share, Stage }
 import ./consortium { replay }
 import ./fixtures { call, cover, day, notice, payment, terms }
 import ./history { Entry, Problem, Refused }
@@ -312,17 +312,26 @@ fn Model.expect_same(self, found: Report) {
   expect found == @report()
 }
 
+// In billionths. Equal shares bring ties, and tiny ones bring parts that round to nothing.
+const opening_shares: List<[Int; 4]> = [
+  [400_000_000, 300_000_000, 200_000_000, 100_000_000],
+  [250_000_000, 250_000_000, 250_000_000, 250_000_000],
+  [1, 333_333_333, 333_333_333, 333_333_333],
+  [499_000_000, 1_000_000, 1000, 499_999_000],
+]
+
 // Compares the two along one random history, and returns the model at its end.
 fn compare_on_history(seed: u64) -> Model {
   var rng = random.new(seed)
+  shares = opening_shares[rng.below(opening_shares.size)]
   var model = Model {
     periods: [rng.below(8), rng.below(8), rng.below(15)],
     percent: [0, 7, 100][rng.below(3)],
-    parties: terms.members.map(member => Party { share: member.share.units }),
+    parties: shares.map(share => Party { share }),
   }
 
   agreed = Agreement {
-    members: terms.members,
+    members: members.map(m => Member { name: name(m), share: Share.units(shares[m]) }),
     notice_days: NoticeDays {
       votes: model.periods[0],
       use: model.periods[1],
