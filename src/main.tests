@@ -40,11 +40,47 @@ test "without a date, the report is for today" with scenarios {
   })
 }
 
-test "a refused entry is reported by its line" with scenarios {
+test "a report before any default has only the members" with scenarios {
   with_example(() => {
-    write_file("h.csv", example_history + "2026-02-10,notice,Boreal,,,,votes,\n")
-    expect run_command("a.json h.csv --on 2026-09-01")
-      == failure(1, "history: line 22: Boreal has nothing overdue on that day")
+    write_file("h.csv", example_history + "2026-01-29,payment,Delta,120000.05,,,,\n")
+    expect run_command("a.json h.csv --on 2026-01-30").stdout.lines() == [
+      "Members at the end of 2026-01-30",
+      "Member    Standing  Cable  Ownership    Vote  To cure    Upcoming  Credit",
+      "Atlantic  good      yes          0.4  40.00%     0.00        0.00    0.00",
+      "Boreal    good      yes         0.25  25.00%     0.00  250,000.00    0.00",
+      "Coral     good      yes         0.15  15.00%     0.00  150,000.00    0.00",
+      "Delta     good      yes         0.12  12.00%     0.00        0.00    0.05",
+      "Eastlink  good      yes         0.08   8.00%     0.00   80,000.00    0.00",
+    ]
+  })
+}
+
+test "a refused entry is reported by its line, with the reason" with scenarios {
+  (row, reason) = each(
+    ("2026-02-10,notice,Boreal,,,,votes,", "Boreal has nothing overdue on that day"),
+    ("2026-02-10,payment,Fjord,1,,,,", `the agreement has no member named "Fjord"`),
+    ("2026-02-10,call,,1,2026-02-09,,,", "a call can't be due before it's made"),
+    ("2026-02-10,cover,Delta,1,,Delta,,", "a member can't cover its own default"),
+    ("2026-08-11,cover,Delta,20000.01,,Coral,,", "only 20000.00 is overdue and uncovered"),
+    ("2026-08-11,cover,Eastlink,1,,Coral,,", "Eastlink has already forfeited its share"),
+    (
+      "2026-02-10,notice,Delta,,,,votes,",
+      "that stage's notice has already been served in this default",
+    ),
+    (
+      "2026-02-10,notice,Delta,,,,forfeiture,",
+      "notice of suspension of use has to be served first",
+    ),
+    (
+      "2026-02-10,call,,9000000000000,2026-03-01,,,",
+      "calls and payments can't add up to more than 9000000000000.00",
+    ),
+    ("9999-12-01,notice,Coral,,,,forfeiture,", "the sanction would start after the year 9999"),
+  )
+
+  with_example(() => {
+    write_file("h.csv", example_history + "{row}\n")
+    expect run_command("a.json h.csv --on 9999-12-31") == failure(1, "history: line 22: {reason}")
   })
 }
 

@@ -37,3 +37,10 @@ expect_lines 1 '^M99 +forfeited +no +0 '
 expect_lines 99 ' good +yes +0\.010101011? '
 expect_lines $((1199 * 99)) '^[0-9-]+-25 .* 100\.00 +0\.00$'
 expect_lines 99 '^2100-01-11 +M99 .* 100\.00$'
+
+# A report that can't be written mustn't pass for one that was.
+if [ -w /dev/full ]; then
+  status=0
+  "$PROGRAM" agreement.json history.csv --on 2000-01-31 > /dev/full 2> errors || status=$?
+  [ "$status" = 3 ] || { echo "expected exit code 3 for lost output, but got $status"; exit 1; }
+fi
