@@ -303,8 +303,6 @@ proof fn proportion_by_creditor(account: Account, payouts: [Payout]) {
     if account.debts.find_where(debt => debt.creditor == creditor) is some(i) {
       prove principal_paid(payouts, creditor) == payouts[i].principal.units
       prove account.principal_to(creditor) == account.debts[i].principal.units
-    } else {
-      prove principal_paid(payouts, creditor) == 0 and account.principal_to(creditor) == 0
     }
   }
 }

@@ -126,7 +126,6 @@ pub proof fn paying_what_is_reported_cures(
     todays_entry_comes_last(history, payment, order, longer)
     taken = order.map(index => history[index])
     prove identical(longer.map(index => with_payment[index]), taken + [payment])
-    prove identical((taken + [payment])[..taken.size], taken)
     terms_are_kept(terms, taken)
     if books_after(terms, taken) is some(books) {
       prove identical(books_after(terms, taken + [payment]), with_entry(books, payment))

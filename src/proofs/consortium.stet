@@ -121,6 +121,5 @@ proof fn payment_takes_effect(
   if moved_to(books, today) is some(unpaid) and with_entry(books, payment) is some(paid) {
     prove books.terms.find_member(books.terms.members[member].name) == member
     prove paid.has_taken_payment(unpaid, member, amount)
-    prove identical(moved_to(paid, today), some(paid))
   }
 }

@@ -9,12 +9,4 @@ proof fn payment_keeps_advances(before: Ledger, after: Ledger, payer: MemberId, 
 
   added = after.repayments[before.repayments.size..]
   prove after.repayments == before.repayments + added
-  prove every d, defaulter in after.terms.members {
-    every lender in after.terms.members {
-      principal_repaid(after.repayments, defaulter.name, lender.name)
-          == principal_repaid(before.repayments, defaulter.name, lender.name)
-            + principal_repaid(added, defaulter.name, lender.name)
-        and (d == payer or principal_repaid(added, defaulter.name, lender.name) == 0)
-    }
-  }
 }
