@@ -29,6 +29,8 @@ pub table Stage | sanction: Str {
 pub data NoticeDays { votes: Size, use: Size, forfeiture: Size }
 
 pub fn NoticeDays.before(self, stage: Stage) -> Size {
+  claim result == [@votes, @use, @forfeiture][Int(stage)]
+
   match stage {
     :votes => @votes
     :use => @use

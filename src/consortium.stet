@@ -175,6 +175,8 @@ fn enter_all(terms: Agreement, history: [Entry], order: [Size]) -> Ledger fails 
 }
 
 fn enter(edit ledger: Ledger, entry: Entry) {
+  claim ledger.today == entry.date.day_number()
+
   ledger.advance_to(entry.date.day_number())
   ledger.record(entry.event)
 }

@@ -20,7 +20,11 @@ pub spec fn Event.advance(self, lender: Str, defaulter: Str) -> Int {
 
 pub data Entry { date: Date, event: Event }
 
-pub fn Entry.is_dated_by(self, today: Date) -> Bool { @date.day_number() <= today.day_number() }
+pub fn Entry.is_dated_by(self, today: Date) -> Bool {
+  claim result == (@date <= today)
+
+  @date.day_number() <= today.day_number()
+}
 
 // Why an event can't have happened as it's recorded.
 pub type Problem =

@@ -302,6 +302,10 @@ fn Ledger.collect_calls_due_before(edit self, day: DayNumber) {
 // ## Forfeiture
 
 fn Ledger.has_run_out_of_time(self, member: MemberId) -> Bool {
+  claim result == any notice in @notices[member].served {
+    notice.stage == :forfeiture and notice.starts_on <= @today
+  }
+
   @notices[member].has_reached(:forfeiture, @today)
 }
 

@@ -47,5 +47,7 @@ pub fn Notices.serve(edit self, stage: Stage, today: DayNumber, notice_days: Not
 pub fn Notices.start_of(self, stage: Stage) -> DayNumber? { @served.get(Int(stage))?.starts_on }
 
 pub fn Notices.has_reached(self, stage: Stage, today: DayNumber) -> Bool {
+  claim result == any notice in @served { notice.stage == stage and notice.starts_on <= today }
+
   @start_of(stage) is some(start) and start <= today
 }
