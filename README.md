@@ -69,14 +69,23 @@ test "Bo misses a call, and loses its votes" {
 
 Proved of every report that `replay` returns:
 
-- Ownership shares add up to exactly one.
-- A member is without its votes, its use of the cable or its share only if the history has a notice to that member for that stage, whose whole period has passed. That a cured default's notices no longer count, and that a sanction does start when it's due, are only tested.
+- Ownership shares add up to exactly one, and a member that hasn't forfeited owns at least what it began with.
+- A member is without its votes, its use of the cable or its share only if the history has a notice to that member for that stage, whose whole period has passed, and the member hasn't been cured since that notice.
+- A member without its share is without the use of the cable, and one without the use of the cable has no votes.
+- Every cent that a member has advanced for another is shown as repaid to it, settled with ownership, or still owed to it.
+- Add a payment of the reported amount on the report's date, and the member is in good standing, with its votes and the use of the cable, and no notices. Add a smaller one, and it still owes the rest and gets no right back. This is of the two reports, if both are returned. That the payment is taken is proved of that step alone.
 
 Proved of each step of a replay:
 
-- A payment of all that's overdue clears a member's debts, and a smaller one doesn't. Every cent of it goes to a creditor or to the payer's credit.
-- A cure gives each creditor all that it's owed. A part payment repays principal in proportion to what each is owed, to within a cent. Recording each advance under its lender, and reporting the repayment even if that lender has since defaulted, are only tested.
-- A forfeiture shrinks only the defaulter's share, and adds only to the shares of those found to have paid. Finding them, and how much each gets, is only tested.
-- Notices are kept in the order votes, use, forfeiture, and none has an earlier start than the one before it.
+- The entries up to the report's date are each taken once, by date and then as listed.
+- A member's payment of exactly what's overdue is never refused. Every cent of a payment goes to a creditor or to the payer's credit.
+- A cure gives each creditor all that it's owed. A part payment repays principal in proportion to what each is owed, to within a cent. The repayments that are reported are just what each lender's debt fell by, in principal and in interest, whatever that lender's standing. That a part payment goes to interest first, and how that interest is shared, are only tested.
+- A notice's sanction is set to start as soon as its period and the stage before it allow, and only a cure takes a notice away. The votes and the use of the cable are gone from that day.
+- A forfeiture shrinks only the defaulter's share, for good. It adds only to the shares of members that owe nothing, or that covered the defaulter and aren't out of time themselves. The share is divided by the unpaid principal, and the part that's left by ownership, each to within a billionth. The transfers that are reported are what each member gained. That it happens on the right day, and that the advances it settles are just those that earned ownership, are only tested.
+- A call is divided by ownership, to within a cent, and its parts add up to it. Charging each part to its member on the right day is only tested.
 
-The rest is only tested, including which days bear interest, which entries are refused, that no input causes a crash, and reading and printing. The tests compare the library with a separate day-by-day model on random histories, and run the built command on 240,000 entries.
+The proofs are about what `replay` returns, and not about whether it returns. Which entries are refused and why, and that no input causes a crash, are only tested. So are the interest that each debt earns, the report's `upcoming`, `credit` and list of notices, and reading and printing.
+
+The tests compare the library with a separate day-by-day model on random histories that are listed out of order. They compare every field of each day's report, and the position and reason of each refusal. A script runs the built command on 240,000 entries.
+
+Checked at run time: an agreement's own rules and that amounts are above 0, when they're read or made, and any index or sum that the compiler couldn't prove safe.

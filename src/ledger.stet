@@ -13,8 +13,8 @@ import ./report {
   interest_repaid, principal_repaid, share_moved,
 }
 
-// The most that a history's calls and payments may add up to. Even at 100% for all the years that a
-// date can have, this and its interest fit in a Money.
+// The most that a history's calls and payments may add up to, apart from cures. Even at 100% for
+// all the years that a date can have, this and its interest fit in a Money.
 const max_turnover: Money = 9_000_000_000_000
 
 // A funding call that isn't overdue yet, with each member's part of it.
