@@ -301,6 +301,7 @@ proof fn proportion_by_creditor(account: Account, payouts: [Payout]) {
     )
   } by {
     if account.debts.find_where(debt => debt.creditor == creditor) is some(i) {
+      // Each of the two sums has just this one term.
       prove principal_paid(payouts, creditor) == payouts[i].principal.units
       prove account.principal_to(creditor) == account.debts[i].principal.units
     }

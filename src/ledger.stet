@@ -327,6 +327,8 @@ fn Ledger.forfeit_shares_due(edit self) {
     invariant @today == old @today and @notices == old @notices and @has_same_advances(old self)
     invariant every other in member..@accounts.size { @accounts[other] == (old @accounts)[other] }
     invariant every other, share in @ownership.shares { old @may_come_to_own(other, share) }
+
+    // While someone is paid up, no forfeiture so far has had to wait.
     invariant if paid_up_shares.any(share => share > 0) {
       every other in 0..member { @has_forfeited(other) == @has_run_out_of_time(other) }
     }
