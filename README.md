@@ -6,8 +6,8 @@ A member that misses a call is in default. As each notice period ends, it loses 
 
 ## The command
 
-    stet build
-    tmp/main example/agreement.json example/history.csv --on 2026-09-01
+    stet build src/consortium/main.stet -o tmp/consortium
+    tmp/consortium example/agreement.json example/history.csv --on 2026-09-01
 
 The report begins like this, and goes on to list debts, notices, repayments and forfeitures. All of it is in example/report.txt.
 
@@ -19,7 +19,7 @@ The report begins like this, and goes on to list debts, notices, repayments and 
     Delta     good             yes         0.12  14.12%        0.00      0.00    0.00
     Eastlink  forfeited        no             0       -           -      0.00    0.00
 
-Without `--on`, it's for today in UTC. `--json` prints the fields of src/report.stet, leaving out any that are none. The command exits with 1 if the agreement or history is invalid, 2 for a wrong option or a file that can't be read, and 3 if output is lost.
+Without `--on`, it's for today in UTC. `--json` prints the fields of books/report.stet, leaving out any that are none. The command exits with 1 if the agreement or history is invalid, 2 for a wrong option or a file that can't be read, and 3 if output is lost.
 
 **The agreement** is JSON, as in example/agreement.json:
 
@@ -40,13 +40,11 @@ Without `--on`, it's for today in UTC. `--json` prints the fields of src/report.
 
 ## The library
 
-`consortium.replay(terms, history, today)` returns a `Report`, or fails with the position of the entry that can't have happened, and why. It uses no files and no clock. From a module in src/:
+`consortium.replay(terms, history, today)` returns a `Report`, or fails with the position of the entry that can't have happened, and why. It uses no files and no clock. Add it to your own project with `stet add DIR cable/consortium`, where DIR is this folder. consortium.stet lists the types.
 
 ```stet
 import time { Date }
-import ./agreement { Agreement, Member, NoticeDays }
-import ./consortium
-import ./history { Entry }
+import cable/consortium { Agreement, Entry, Member, NoticeDays }
 
 fn march(day: time.Day) -> Date { Date { year: 2026, month: 3, day } }
 
@@ -86,6 +84,6 @@ Proved of each step of a replay:
 
 The proofs are about what `replay` returns, and not about whether it returns. Which entries are refused and why, and that no input causes a crash, are only tested. So are the interest that each debt earns, the report's `upcoming`, `credit` and list of notices, and reading and printing.
 
-The tests compare the library with a separate day-by-day model on random histories that are listed out of order. They compare every field of each day's report, and the position and reason of each refusal. A script runs the built command on 240,000 entries.
+The tests compare the library with a separate day-by-day model on random histories that are listed out of order. They compare every field of each day's report, and the position and reason of each refusal. One script runs the built command on 240,000 entries, and another runs the example above from a new project.
 
 Checked at run time: an agreement's own rules and that amounts are above 0, when they're read or made, and any index or sum that the compiler couldn't prove safe.

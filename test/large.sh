@@ -3,6 +3,10 @@
 # member misses its call, the other 99 cover it, and it cures. The last defaulter forfeits instead.
 set -e
 
+scratch=$(mktemp -d)
+trap 'rm -rf "$scratch"' EXIT
+cd "$scratch"
+
 awk 'BEGIN {
   printf "{\"notice_days\": {\"votes\": 2, \"use\": 5, \"forfeiture\": 30}, \"members\": ["
   for (m = 0; m < 100; m++) printf "%s{\"name\": \"M%d\", \"share\": 0.01}", m ? "," : "", m

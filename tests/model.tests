@@ -1,14 +1,12 @@
 // A slow, plain version of the rules for four members. It walks through every day, keeps its books
 // in whole cents and billionths, and calls none of the library's logic.
+import consortium {
+  Agreement, Entry, Member, Money, NoticeDays, Owed, Percent, Position, Problem, Refused, Repayment,
+  Report, ServedNotice, Share, Stage, Standing, Transfer, replay,
+}
 import random
 import time { Date }
-import ./agreement { Agreement, Member, NoticeDays, Share, Stage }
-import ./consortium { replay }
 import ./fixtures { call, cover, day, notice, payment, terms }
-import ./history { Entry, Problem, Refused }
-import ./interest { Percent }
-import ./money { Money }
-import ./report { Owed, Position, Repayment, Report, ServedNotice, Standing, Transfer }
 
 const members = [0, 1, 2, 3]
 

@@ -1,13 +1,11 @@
 // The command: reads an agreement and a history, replays them, and prints the report.
 import cli
+import consortium { Agreement, Report }
 import io
 import json
 import system
 import time { Date }
-import ./agreement { Agreement }
-import ./consortium
 import ./history_csv
-import ./report { Report }
 import ./report_text
 
 // Reports each member's votes, use of the cable and ownership, and what cures its default.

@@ -1,8 +1,6 @@
 // A small consortium, and short ways to write its history.
+import consortium { Agreement, Amount, Entry, Member, NoticeDays, Stage }
 import time { Date }
-import ./agreement { Agreement, Member, NoticeDays, Stage }
-import ./history { Entry }
-import ./money { Amount }
 
 pub const terms = Agreement {
   members: [

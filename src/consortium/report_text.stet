@@ -1,8 +1,6 @@
 // Lays out a report for people to read.
+import consortium { Money, Position, Report, Share }
 import unicode { Align }
-import ./agreement { Share }
-import ./money { Money }
-import ./report { Position, Report }
 
 type RoundedPercent = Decimal(2)
 

@@ -1,4 +1,4 @@
-import ./fixtures { call, cover, notice, payment }
+import ../../tests/fixtures { call, cover, notice, payment }
 
 const header = "date,event,member,amount,due,defaulter,stage"
 

@@ -1,13 +1,47 @@
 // The library's entry point: replays a history under an agreement.
+
+pub module
+
 part proofs/consortium
 
 import time { Date }
-import ./agreement { Agreement, MemberId, Share, Stage }
-import ./history { Entry, Refused }
-import ./ledger { Ledger }
-import ./money { Amount }
-import ./notices { Notice }
-import ./report { Position, Report }
+import ./books/agreement { MemberId }
+import ./books/history as events
+import ./books/interest
+import ./books/ledger { Ledger }
+import ./books/money
+import ./books/notices { Notice }
+import ./books/report as reports
+
+// The agreement.
+pub type Agreement = agreement.Agreement
+pub type Members = agreement.Members
+pub type Member = agreement.Member
+pub type Name = agreement.Name
+pub type Share = agreement.Share
+pub type OpeningShare = agreement.OpeningShare
+pub type NoticeDays = agreement.NoticeDays
+pub type Stage = agreement.Stage
+pub type Percent = interest.Percent
+pub type YearlyPercent = interest.YearlyPercent
+
+// The history, and why an entry is refused.
+pub type Entry = events.Entry
+pub type Event = events.Event
+pub type Refused = events.Refused
+pub type Problem = events.Problem
+pub type Money = money.Money
+pub type Amount = money.Amount
+pub type Balance = money.Balance
+
+// The report.
+pub type Report = reports.Report
+pub type Position = reports.Position
+pub type Standing = reports.Standing
+pub type Owed = reports.Owed
+pub type ServedNotice = reports.ServedNotice
+pub type Repayment = reports.Repayment
+pub type Transfer = reports.Transfer
 
 // The earliest date that there is.
 const first_day = Date { year: 0, month: 1, day: 1 }.day_number()

@@ -1,9 +1,7 @@
 // Reads a history from the secretary's spreadsheet.
+import consortium { Amount, Entry, Event, Stage }
 import csv
 import time { Date }
-import ./agreement { Stage }
-import ./history { Entry, Event }
-import ./money { Amount }
 
 pub table Kind | cells: Str {
   call         | "amount and due"

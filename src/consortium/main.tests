@@ -1,9 +1,9 @@
 // These tests run the real main on a simulated machine.
 import server/scenarios { CommandResult, run_command, write_file }
 
-const example_agreement: Str = embed "../example/agreement.json"
-const example_history: Str = embed "../example/history.csv"
-const example_report: Str = embed "../example/report.txt"
+const example_agreement: Str = embed "../../example/agreement.json"
+const example_history: Str = embed "../../example/history.csv"
+const example_report: Str = embed "../../example/report.txt"
 
 fn with_example(scene: fn()) {
   scenarios.run(

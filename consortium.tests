@@ -1,6 +1,4 @@
-import ./agreement { Member, Share }
-import ./fixtures { call, cover, day, notice, payment, terms }
-import ./money { Money }
+import ./tests/fixtures { call, cover, day, notice, payment, terms }
 
 const ana = 0
 const bo = 1

@@ -62,4 +62,6 @@ pub fn Agreement.find_member(self, name: Str) -> MemberId? {
 }
 
 // An unknown field is refused, since a misspelled term would otherwise be left out silently.
-pub fn Agreement.from_json(source: [u8]) -> Agreement { json.decode_strict<Agreement>(source) }
+pub fn Agreement.from_json(source: [u8]) -> Agreement fails json.Error {
+  json.decode_strict<Agreement>(source)
+}
