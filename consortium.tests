@@ -297,3 +297,14 @@ test "the limit on money never stands in the way of a cure" {
   cured = replay(alone, [missed, cure], today).members[0]
   expect cured.standing == :good and cured.credit == 0
 }
+
+test "a call within the limit can be paid on time, in parts, or with a little over" {
+  alone = Agreement { ..terms, members: [Member { name: "Ana", share: 1 }] }
+  payments: List<Entry> = each(
+    [payment(5, "Ana", 5_000_000_000_000)],
+    [payment(11, "Ana", 4_999_999_999_999.99), payment(12, "Ana", 0.01)],
+    [payment(11, "Ana", 5_000_000_000_000.01)],
+  )
+  history = [call(1, 5_000_000_000_000, due: 10)] + payments
+  expect replay(alone, history, day(20)).members[0].standing == :good
+}
