@@ -308,3 +308,37 @@ test "a call within the limit can be paid on time, in parts, or with a little ov
   history = [call(1, 5_000_000_000_000, due: 10)] + payments
   expect replay(alone, history, day(20)).members[0].standing == :good
 }
+
+type Cents = Int where 1 <= it < 900_000_000_000_000
+type DayOfPayment = Int where 11 <= it <= 2_900_000
+type Percentage = Int where 1 <= it <= 100
+
+test "a member may always pay any part of what the report asks of it" (
+  missed: Cents,
+  today: DayOfPayment,
+  parts: [Percentage; 3],
+) {
+  // The calls add up to the limit. One is missed and partly covered, and the other is due today.
+  var history: List<Entry> = [
+    call(1, Money.units(missed), due: 10),
+    call(1, 9_000_000_000_000 - Money.units(missed), due: today),
+    cover(11, "Bo", "Ana", Money.units(missed / 2 + 1)),
+  ]
+  lopsided = Agreement {
+    ..terms,
+    members: [
+      Member { name: "Ana", share: 0.999999999 },
+      Member { name: "Bo", share: 0.000000001 },
+    ],
+    interest_percent: 100,
+  }
+
+  for part in parts {
+    before = replay(lopsided, history, day(today)).members[ana]
+    asked = before.overdue + before.upcoming
+    paid = asked.mul_div(part, 100, :down) else panic("a part fits if the whole does")
+    if paid > 0 { history.push(payment(today, "Ana", paid)) }
+    after = replay(lopsided, history, day(today)).members[ana]
+    expect after.overdue + after.upcoming == asked - paid and after.credit == 0
+  }
+}

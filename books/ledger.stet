@@ -129,6 +129,11 @@ pub fn Ledger.record(edit self, event: Event) {
     sent.served.is_prefix_of(@notices[member].served) or not @is_uncured(member)
   }
 
+  // A member may always pay all or part of what's overdue.
+  claim if event is :payment(name, amount) and @terms.find_member(name) is some(payer) {
+    succeeds or amount.units > (old @accounts)[payer].owes()
+  }
+
   // A payment of what's overdue is always taken, and so is any other that's within the limit.
   claim if event is :payment(name, amount) and @terms.find_member(name) is some(payer) {
     succeeds
