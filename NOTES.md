@@ -35,7 +35,7 @@ Money
 - Cover is refused beyond what's overdue and uncovered, and from the defaulter itself or a member that has forfeited. A member that's in default may cover another.
 - The program records the cover that was given. Not covering isn't itself a default.
 - When a sum or a share is divided, leftover cents or billionths go to the largest remainders. A tie goes to the member listed first, or in a repayment to the older creditor.
-- A history's calls and payments may add up to 9 trillion, so that any interest on them still fits in 64 bits. A payment of exactly what's overdue isn't counted, so the limit never refuses a cure.
+- A history's calls may add up to 9 trillion, so that any interest on them still fits in 64 bits. A member may be as much as that ahead, so a payment of what it's asked for is never refused.
 
 Votes and forfeiture
 - A member's votes equal its ownership. The text report shows them as a rounded percentage of the votes that aren't suspended.

@@ -281,9 +281,18 @@ test "the most money fits, at the highest rate, for the whole calendar" {
   alone = Agreement { ..terms, members: [Member { name: "Ana", share: 1 }], interest_percent: 100 }
   largest = Entry { date: first, event: :call(9_000_000_000_000, first) }
   expect replay(alone, [largest], last).members[0].overdue == 90_068_769_863_013_698.63
-  expect replay(alone, [largest, payment(1, "Ana", 0.01)], last) fails Refused {
-    problem: :too_much_money(_),
+  expect replay(alone, [largest, call(1, 0.01, due: 1)], last) fails Refused {
+    problem: :too_much_called(_),
     ..,
+  }
+
+  // On top of its cure, a member may pay as much again as can ever be called.
+  most = Entry { date: last, event: :payment("Ana", 90_077_769_863_013_698.63) }
+  expect replay(alone, [largest, most], last).members[0].credit == 9_000_000_000_000
+  more = Entry { date: last, event: :payment("Ana", each(0.01, 92_233_720_368_547_758.07)) }
+  expect replay(alone, [largest, most, more], last) fails Refused {
+    index: 2,
+    problem: :too_far_ahead(_),
   }
 }
 

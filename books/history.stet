@@ -37,7 +37,8 @@ pub type Problem =
   | notice_repeated
   | stage_skipped(Stage)
   | period_too_long
-  | too_much_money(limit: Balance)
+  | too_much_called(limit: Balance)
+  | too_far_ahead(limit: Balance)
 
 Problem is Shown {
   fn text(self) -> Text {
@@ -51,7 +52,8 @@ Problem is Shown {
       :notice_repeated => "that stage's notice has already been served in this default"
       :stage_skipped(stage) => "notice of {stage.sanction} has to be served first"
       :period_too_long => "the sanction would start after the year 9999"
-      :too_much_money(limit) => "calls and payments can't add up to more than {limit}"
+      :too_much_called(limit) => "calls can't add up to more than {limit}"
+      :too_far_ahead(limit) => "a member can't pay more than {limit} ahead"
     }
   }
 }

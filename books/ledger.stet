@@ -13,9 +13,12 @@ import ./report {
   interest_repaid, principal_repaid, share_moved,
 }
 
-// The most that a history's calls and payments may add up to, apart from cures. Even at 100% for
-// all the years that a date can have, this and its interest fit in a Money.
-const max_turnover: Money = 9_000_000_000_000
+// The most that a history's calls may add up to. Even at 100% for all the years that a date can
+// have, this and its interest fit in a Money.
+const max_called: Money = 9_000_000_000_000
+
+// The most that a member may have paid ahead, which is enough for every call.
+const max_paid_ahead = max_called
 
 // A funding call that isn't overdue yet, with each member's part of it.
 type OpenCall { due: DayNumber, parts: List<Balance> }
@@ -28,7 +31,7 @@ pub type Ledger {
   accounts: List<Account>,
   pub readonly notices: List<Notices>,
   open_calls: Heap<OpenCall> = Heap(),
-  turnover: Balance = 0,
+  total_called: Balance = 0,
   repayments: List<Repayment> = [],
   transfers: List<Transfer> = [],
 }
@@ -47,6 +50,8 @@ pub type Ledger {
   claim every member, sent in @notices {
     sent.served.size == 0 or @accounts[member].owes() > 0 or @ownership.shares[member] == 0
   }
+  // Nobody has paid further ahead than the limit.
+  claim every account in @accounts { account.credit <= max_paid_ahead }
   // A share never shrinks unless all of it is forfeited, and then it's gone for good.
   claim every member, share in @ownership.shares {
     share == 0 or share >= @terms.members[member].share
@@ -134,11 +139,10 @@ pub fn Ledger.record(edit self, event: Event) {
     succeeds or amount.units > (old @accounts)[payer].owes()
   }
 
-  // A payment of what's overdue is always taken, and so is any other that's within the limit.
+  // Any larger payment is taken too, unless it would leave the member too far ahead.
   claim if event is :payment(name, amount) and @terms.find_member(name) is some(payer) {
-    succeeds
-        == (amount.units == (old @accounts)[payer].owes()
-          or old @turnover.units + amount.units <= max_turnover.units)
+    was = (old @accounts)[payer]
+    succeeds == (was.credit.units + amount.units - was.owes() <= max_paid_ahead.units)
       and (fails or @has_taken_payment(old self, payer, amount))
   }
 
@@ -159,14 +163,10 @@ pub fn Ledger.record(edit self, event: Event) {
   }
 }
 
-fn Ledger.add_turnover(edit self, amount: Amount) {
-  if amount > max_turnover - @turnover { fail Problem.too_much_money(max_turnover) }
-  @turnover += amount
-}
-
 fn Ledger.call(edit self, total: Amount, due: DayNumber) {
   if due < @today { fail Problem.due_before_call }
-  @add_turnover(total)
+  if total > max_called - @total_called { fail Problem.too_much_called(max_called) }
+  @total_called += total
   @open_calls.push(OpenCall { due, parts: @ownership.apportion(total) }, is_due_sooner)
 }
 
@@ -179,8 +179,9 @@ fn Ledger.pay(edit self, payer: MemberId, amount: Amount) {
     payment_keeps_advances(old self, self, payer, amount)
   }
 
-  // A cure isn't counted, or the limit could refuse the very amount that the report asks for.
-  if amount != @accounts[payer].overdue() { @add_turnover(amount) }
+  if amount - @accounts[payer].overdue() > max_paid_ahead - @accounts[payer].credit {
+    fail Problem.too_far_ahead(max_paid_ahead)
+  }
 
   can_cure = not @has_forfeited(payer)
   payouts = @accounts[payer].pay(amount)

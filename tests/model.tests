@@ -16,7 +16,7 @@ const the_consortium = -1
 // Interest is counted in these parts of a cent, so a cent earns one a day for each percent.
 const per_cent = 36_500
 
-// The most cents that calls and payments may add up to.
+// The most cents that calls may add up to, and that a member may have paid ahead.
 const most_cents = 900_000_000_000_000
 
 data Loan { creditor: Int, principal: Int, interest_parts: Int = 0 }
@@ -36,7 +36,7 @@ data Model {
   percent: Int,
   parties: List<Party>,
   today: Int = 0,
-  cents_recorded: Int = 0,
+  cents_called: Int = 0,
   repaid: List<Repayment> = [],
   moved: List<Transfer> = [],
   refused: List<Problem> = [],
@@ -140,8 +140,8 @@ fn Model.forfeit(edit self, loser: Int, good_shares: [Int]) {
 
 fn Model.call(edit self, cents: Int, due: Int) -> Problem? {
   if due < @today { return :due_before_call }
-  if @cents_recorded + cents > most_cents { return :too_much_money(Money.units(most_cents)) }
-  @cents_recorded += cents
+  if @cents_called + cents > most_cents { return :too_much_called(Money.units(most_cents)) }
+  @cents_called += cents
   parts = split(cents, @parties.map(party => party.share))
   for member in members {
     @parties[member].bills.push(Bill { due, cents: parts[member] })
@@ -152,10 +152,11 @@ fn Model.call(edit self, cents: Int, due: Int) -> Problem? {
 
 fn Model.pay(edit self, payer: Int, cents: Int) -> Problem? {
   if payer == stranger { return :unknown_member("Ed") }
-  counted = if cents == @parties[payer].owes() { 0 } else { cents }
-  if @cents_recorded + counted > most_cents { return :too_much_money(Money.units(most_cents)) }
-  @cents_recorded += counted
   edit party = @parties[payer]
+  if party.credit + cents > party.owes() + most_cents {
+    return :too_far_ahead(Money.units(most_cents))
+  }
+
   interests = party.loans.map(loan => loan.interest_parts / per_cent)
   principals = party.loans.map(loan => loan.principal)
   used = min(cents, party.owes())
@@ -278,10 +279,10 @@ fn Model.try_random_event(edit self, edit rng: random.Rng) -> (Entry, Problem?) 
 }
 
 fn Model.try_rare_mistake(edit self, kind: Int, member: Int) -> (Entry, Problem?) {
-  a_cent_too_much = most_cents - @cents_recorded + 1
+  a_cent_too_much = most_cents + 1
   match kind {
-    0 => @try_call(a_cent_too_much, @today)
-    1 => @try_payment(member, a_cent_too_much)
+    0 => @try_call(a_cent_too_much - @cents_called, @today)
+    1 => @try_payment(member, a_cent_too_much + @parties[member].owes() - @parties[member].credit)
     2 => @try_payment(stranger, 1)
     3 => @try_cover(stranger, member, 1)
     4 => @try_cover(member, stranger, 1)
@@ -388,5 +389,6 @@ test "the random histories often reach repayments, forfeitures and refusals" {
   expect refused.has(:covers_itself) and refused.has(:more_than_uncovered(0))
   expect refused.has(:has_forfeited("Di")) and refused.has(:not_in_default("Di"))
   expect refused.has(:notice_repeated) and refused.has(:stage_skipped(:use))
-  expect refused.any(problem => problem is :too_much_money(_))
+  expect refused.any(problem => problem is :too_much_called(_))
+  expect refused.any(problem => problem is :too_far_ahead(_))
 }

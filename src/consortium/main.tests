@@ -73,7 +73,11 @@ test "a refused entry is reported by its line, with the reason" with scenarios {
     ),
     (
       "2026-02-10,call,,9000000000000,2026-03-01,,,",
-      "calls and payments can't add up to more than 9000000000000.00",
+      "calls can't add up to more than 9000000000000.00",
+    ),
+    (
+      "2026-02-10,payment,Boreal,9000000000000.01,,,,",
+      "a member can't pay more than 9000000000000.00 ahead",
     ),
     ("9999-12-01,notice,Coral,,,,forfeiture,", "the sanction would start after the year 9999"),
   )
