@@ -76,11 +76,11 @@ Proved of every report that `replay` returns:
 Proved of each step of a replay:
 
 - The entries up to the report's date are each taken once, by date and then as listed.
-- A member's payment of all or part of what's overdue is never refused, and a larger one only if it would put the member over 9 trillion ahead. Every cent of a payment goes to a creditor or to the payer's credit.
+- A member's payment of all or part of what's overdue is never refused, and a larger one only if it would put the member over 9 trillion ahead. Every cent of a payment goes to a creditor or to the payer's credit. No other entry, such as cover, changes how much a member owes on the day.
 - A cure gives each creditor all that it's owed. A part payment repays principal in proportion to what each is owed, to within a cent. The repayments that are reported are just what each lender's debt fell by, in principal and in interest, whatever that lender's standing. That a part payment goes to interest first, and how that interest is shared, are only tested.
-- A notice's sanction is set to start as soon as its period and the stage before it allow, and only a cure takes a notice away. The votes and the use of the cable are gone from that day.
+- Every notice that's accepted is recorded. Its sanction is set to start as soon as its period and the stage before it allow, and only a cure takes a notice away. The votes and the use of the cable are gone from that day.
 - A forfeiture shrinks only the defaulter's share, for good. It adds only to the shares of members that owe nothing, or that covered the defaulter and aren't out of time themselves. The share is divided by the unpaid principal, and the part that's left by ownership, each to within a billionth. The transfers that are reported are what each member gained. That it happens on the right day, and that the advances it settles are just those that earned ownership, are only tested.
-- A call is divided by ownership, to within a cent, and its parts add up to it. Charging each part to its member on the right day is only tested.
+- A call is booked once, with its due date. It's divided by that day's ownership, to within a cent, and its parts add up to it. Charging each part to its member on the right day is only tested.
 
 The proofs are about what `replay` returns, and not about whether it returns. Which entries are refused and why, and that no input causes a crash, are only tested. So are the interest that each debt earns, the report's `upcoming`, `credit` and list of notices, and reading and printing.
 

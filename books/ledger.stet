@@ -120,6 +120,22 @@ pub fn Ledger.record(edit self, event: Event) {
   claim @today == old @today and @ownership == old @ownership and @transfers == old @transfers
   claim event is :payment(_, _) or @repayments == old @repayments
 
+  // Only a payment changes how much a member owes today, or has paid ahead.
+  claim event is :payment(_, _) or every member, was in old @accounts {
+    @accounts[member].owes() == was.owes() and @accounts[member].credit == was.credit
+  }
+
+  // A call is booked once, with its due date, and divided by today's ownership.
+  claim is_permutation(
+    @open_calls.unordered(),
+    if succeeds and event is :call(total, due) {
+      (old @open_calls).unordered()
+        + [OpenCall { due: due.day_number(), parts: @ownership.apportion(total) }]
+    } else {
+      (old @open_calls).unordered()
+    },
+  )
+
   // A notice only comes from an event that says it was served today.
   claim every member, sent in @notices {
     every notice in sent.served {
@@ -127,6 +143,11 @@ pub fn Ledger.record(edit self, event: Event) {
         or (event == :notice(@terms.members[member].name, notice.stage)
           and notice.served_on == @today)
     }
+  }
+
+  // A notice that's accepted takes effect, under the agreement's own period.
+  claim if succeeds and event is :notice(name, stage) and @terms.find_member(name) is some(member) {
+    @notices[member].has_added((old @notices)[member], stage, @today, @terms.notice_days)
   }
 
   // Only a cure takes a notice away.

@@ -14,19 +14,7 @@ pub fn Notices.new() -> Notices { Notices {} }
 
 pub fn Notices.serve(edit self, stage: Stage, today: DayNumber, notice_days: NoticeDays) {
   claim if fails { @served == old @served }
-  claim if succeeds {
-    @served.last() is some(added)
-      and @served == old @served + [added]
-      and added.stage == stage
-      and added.served_on == today
-      and added.starts_on > today + notice_days.before(stage)
-  }
-
-  // The sanction starts as soon as both its own period and the stage before it allow.
-  claim if succeeds and @served.last() is some(added) {
-    added.starts_on == today + notice_days.before(stage) + 1
-      or ((old @served).last() is some(earlier) and added.starts_on == earlier.starts_on)
-  }
+  claim if succeeds { @has_added(old self, stage, today, notice_days) }
 
   if Int(stage) < @served.size { fail Problem.notice_repeated }
   if Int(stage) > @served.size { fail Problem.stage_skipped(Stage.all[@served.size]) }
@@ -41,6 +29,24 @@ pub fn Notices.serve(edit self, stage: Stage, today: DayNumber, notice_days: Not
   }
 
   @served.push(Notice { stage, served_on: today, starts_on })
+}
+
+// Says that these are the notices of `before`, and one more that was served today. Its sanction
+// starts as soon as both its own period and the stage before it allow.
+pub spec fn Notices.has_added(
+  self,
+  before: Notices,
+  stage: Stage,
+  today: DayNumber,
+  notice_days: NoticeDays,
+) -> Bool {
+  @served.last() is some(added)
+    and @served == before.served + [added]
+    and added.stage == stage
+    and added.served_on == today
+    and added.starts_on > today + notice_days.before(stage)
+    and (added.starts_on == today + notice_days.before(stage) + 1
+      or (before.served.last() is some(earlier) and added.starts_on == earlier.starts_on))
 }
 
 // Returns the day on which a stage starts, or none if its notice hasn't been served.
