@@ -70,6 +70,7 @@ Proved of every report that `replay` returns:
 - Ownership shares add up to exactly one, and a member that hasn't forfeited owns at least what it began with.
 - A member is without its votes, its use of the cable or its share only if the history has a notice to that member for that stage, whose whole period has passed, and the member hasn't been cured since that notice.
 - A member without its share is without the use of the cable, and one without the use of the cable has no votes.
+- A member's standing names the last of those rights that it has lost, or else whether it's overdue. Its listed debts add up to what's overdue.
 - Every cent that a member has advanced for another is shown as repaid to it, settled with ownership, or still owed to it.
 - Add a payment of the reported amount on the report's date, and the member is in good standing, with its votes and the use of the cable, and no notices. Add a smaller one, and it still owes the rest and gets no right back. This is of the two reports, if both are returned. That the payment is taken is proved of that step alone.
 

@@ -80,6 +80,13 @@ pub fn replay(terms: Agreement, history: [Entry], today: Date) -> Report fails R
     every position in result.members { position.has_lost_rights_in_order() }
   }
 
+  // Nobody is called suspended or forfeited who isn't, and the debts explain what's overdue.
+  claim if succeeds {
+    every position in result.members {
+      position.has_fitting_standing() and position.lists_all_debts()
+    }
+  }
+
   // A member that owes nothing has all of its rights, unless it forfeited before it paid.
   claim if succeeds {
     every position in result.members {

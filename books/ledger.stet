@@ -507,6 +507,10 @@ pub fn Ledger.report(self) -> Report {
   claim result.members.size == @terms.members.size
   claim result.members.sum(position => position.ownership.units) == Share(1).units
   claim every member, position in result.members { @has_rights(member, position) }
+  claim every position in result.members {
+    position.has_fitting_standing() and position.lists_all_debts()
+  }
+
   claim every defaulter, position in result.members {
     position.name == @terms.members[defaulter].name and every lender, member in @terms.members {
       result.accounts_for(position, member.name) == @advanced(lender, defaulter)
@@ -538,6 +542,7 @@ pub spec fn Ledger.has_rights(self, member: Int, position: Position) -> Bool {
 
 fn Ledger.position(self, member: MemberId) -> Position {
   claim result.name == @terms.members[member].name and @has_rights(member, result)
+  claim result.has_fitting_standing() and result.lists_all_debts()
   claim every lender, other in @terms.members {
     result.debts.sum(debt => if debt.to is some(to) and to == other.name {
       debt.principal.units

@@ -73,6 +73,19 @@ pub spec fn Position.has_lost_rights_in_order(self) -> Bool {
     and (if @is_sanctioned(:use) { @votes == 0 })
 }
 
+// Says that the standing names the last right that the member has lost, or else whether it owes.
+pub spec fn Position.has_fitting_standing(self) -> Bool {
+  if @ownership == 0 { return @standing == :forfeited }
+  if not @may_use_cable { return @standing == :use_suspended }
+  if @votes == 0 { return @standing == :votes_suspended }
+  @standing == if @overdue > 0 { :in_default } else { :good }
+}
+
+// Says that the debts that are listed add up to what's overdue.
+pub spec fn Position.lists_all_debts(self) -> Bool {
+  @debts.sum(debt => debt.principal.units + debt.interest.units) == @overdue.units
+}
+
 // `starts` is the first day of the sanction, unless the default is cured before then.
 pub data ServedNotice { stage: Stage, served: Date, starts: Date }
 
