@@ -29,7 +29,7 @@ Without `--on`, it's for today in UTC. `--json` prints the fields of books/repor
 | `notice_days` | The notice period of each stage: `votes`, `use` and `forfeiture`. |
 | `interest_percent` | Yearly simple interest on what's overdue, from 0 to 100. It's 0 if left out. |
 
-**The history** is CSV, as in example/history.csv, with the columns `date,event,member,amount,due,defaulter,stage`. Other columns are ignored. Dates are like 2026-02-04, and amounts like 1250.50.
+**The history** is CSV, as in example/history.csv, with the columns `date,event,member,amount,due,defaulter,stage`. Other columns, such as notes, are ignored, but no two may have the same name, and a row with only a note is refused. Dates are like 2026-02-04, and amounts like 1250.50, so 250.000 is 250.
 
 | `event` | Its cells | Meaning |
 |-|-|-|

@@ -46,3 +46,8 @@ test "only a file with the header is an empty history" {
   expect read(header).entries == []
   expect read(each("", "name,share")) fails MissingColumn { name: "date" }
 }
+
+test "other columns can't repeat a name, or make a row of their own" {
+  expect read("{header},note,note\n") fails csv.ParseError { kind: :duplicate_column, .. }
+  expect read("{header},note\n,,,,,,,Bo paid 40\n") fails csv.RecordError { line: 2, .. }
+}

@@ -99,3 +99,21 @@ test "a wrong or missing file, and a wrong date" with scenarios {
     expect run_command("a.json h.csv --on 2026-02-30").exit_code == 2
   })
 }
+
+test "a damaged file gives a report or a reason, and never a crash" (position: u16, byte: u8?)
+    with scenarios {
+  (name, sample) = each(("a.json", example_agreement), ("h.csv", example_history))
+  var damaged = copy sample.bytes
+  at = Int(position) % damaged.size
+  if byte is some(wrong) { damaged[at] = wrong } else { damaged.truncate(at) }
+  with_example(() => {
+    write_file(name, damaged)
+    result = run_command("a.json h.csv --on 9999-12-31")
+    if result.exit_code == 0 {
+      expect result.stdout.starts_with("Members at the end of") and result.stderr == ""
+    } else {
+      expect result.exit_code == if damaged.utf8() is none { 2 } else { 1 }
+      expect result.stdout == "" and result.stderr.starts_with("consortium: ")
+    }
+  })
+}
