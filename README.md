@@ -77,7 +77,7 @@ Proved of every report that `replay` returns:
 Proved of each step of a replay:
 
 - The entries up to the report's date are each taken once, by date and then as listed.
-- A member's payment of all or part of what's overdue is never refused, and a larger one only if it would put the member over 9 trillion ahead. Every cent of a payment goes to a creditor or to the payer's credit. No other entry, such as cover, changes how much a member owes on the day.
+- A member's payment of all or part of what's overdue is never refused, and a larger one only if it would take the member past the limit on paying ahead, whose size is only tested. Every cent of a payment goes to a creditor or to the payer's credit. No other entry, such as cover, changes how much a member owes on the day.
 - A cure gives each creditor all that it's owed. A part payment repays principal in proportion to what each is owed, to within a cent. The repayments that are reported are just what each lender's debt fell by, in principal and in interest, whatever that lender's standing. That a part payment goes to interest first, and how that interest is shared, are only tested.
 - Every notice that's accepted is recorded. Its sanction is set to start as soon as its period and the stage before it allow, and only a cure takes a notice away. The votes and the use of the cable are gone from that day.
 - A forfeiture shrinks only the defaulter's share, for good. It adds only to the shares of members that owe nothing, or that covered the defaulter and aren't out of time themselves. The share is divided by the unpaid principal, and the part that's left by ownership, each to within a billionth. The transfers that are reported are what each member gained. That it happens on the right day, and that the advances it settles are just those that earned ownership, are only tested.
